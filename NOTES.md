@@ -1,0 +1,15 @@
+# Notes
+
+## Open questions about the spec
+- **Do service procedures borrow a sleeping thread?** The spec only speaks of kernel and user ones. Here they do, as kernel ones do.
+- **Which protected regions are there?** The spec names none. Here a critical region holds off service and user procedures, and a guarded region holds off all three levels.
+- **Does a wait go on after a user procedure?** Here it ends as interrupted, so that the thread can act on what the procedure did. Only a borrowed thread returns to its wait.
+- **Do kernel procedures that are still queued at exit run?** Here they are discarded with notice, like the others.
+
+## Rules that must always hold
+1. A procedure that I queue runs once, or is handed back to me once as discarded. Never both, and never neither.
+2. My thread's procedures of one level run, or are discarded, in the order that they were queued.
+3. My procedure is never interrupted by one of the same or lower privilege.
+4. Nothing starts in my thread that its level or its regions hold off, and a user procedure starts only in a wait that asked for it.
+5. Borrowing my sleeping thread never moves its deadline or loses its wakeup.
+6. Once my request has its record, completing it can't fail or need memory.
