@@ -1,0 +1,11 @@
+// Why a call was refused. A call that's refused changes nothing.
+pub table Refusal | message: Str {
+  not_in_region   | "the running code hasn't entered such a region"
+  below_own_level | "a procedure can't go below the level that it was queued for"
+  not_running     | "that isn't the procedure that the thread is running"
+  still_protected | "a procedure has to leave its regions and restore its level before it finishes"
+}
+
+Refusal is Shown {
+  fn text(self) -> Text { @message }
+}
