@@ -1,5 +1,8 @@
 // Why a call was refused. A call that's refused changes nothing.
 pub table Refusal | message: Str {
+  out_of_threads  | "all of the dispatcher's max_threads are in use"
+  out_of_records  | "all of the dispatcher's max_records are in use"
+  no_such_thread  | "there's no such thread"
   not_in_region   | "the running code hasn't entered such a region"
   below_own_level | "a procedure can't go below the level that it was queued for"
   not_running     | "that isn't the procedure that the thread is running"
