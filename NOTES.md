@@ -13,3 +13,7 @@
 4. Nothing starts in my thread that its level or its regions hold off, and a user procedure starts only in a wait that asked for it.
 5. Borrowing my sleeping thread never moves its deadline or loses its wakeup.
 6. Once my request has its record, completing it can't fail or need memory.
+
+## Other rules
+- A wait whose deadline has already been reached times out at once, unless it lets in a user procedure that's already queued.
+- Waits with equal deadlines time out in the order that they began.

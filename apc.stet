@@ -6,7 +6,8 @@
 
 pub module
 
-import ./core/context
+import ./core/context { Depth }
+import ./core/deadlines { Deadlines }
 import ./core/levels
 import ./core/records { Pool, Target }
 import ./core/refusal
@@ -16,6 +17,7 @@ import ./core/ticks
 
 pub type Delivery<P: Owned> = records.Delivery<P>
 pub type Level = levels.Level
+pub type Outcome = context.Outcome
 pub type Privilege = levels.Privilege
 pub type ProcedureId = context.ProcedureId
 pub type Refusal = refusal.Refusal
@@ -26,10 +28,18 @@ pub type Ticks = ticks.Ticks
 // Names a thread of one dispatcher. Ids count up from 1 and aren't reused.
 pub type Thread { slot: u32, pub readonly id: Int }
 
+Thread is Equal
+
+// Names one wait, so a signal that comes late can't end the thread's next one.
+pub type Wait { slot: u32, depth: Depth, id: Int }
+
+Wait is Equal
+
 // What has to happen next in a thread.
 pub type Step<P: Owned> =
   | run(Delivery<P>)  // Run this procedure, and then call `finish`.
-  | nothing           // The thread carries on as it was.
+  | wake(Outcome)     // The wait is over, so resume the code that began it.
+  | nothing           // The thread carries on as it was, running or asleep.
 
 // It can't be copied, since each copy would deliver the same procedures.
 pub unique type Dispatcher<P: Owned> {
@@ -39,12 +49,17 @@ pub unique type Dispatcher<P: Owned> {
   // Has each thread with something due, and may have others that have since been polled.
   ready: SlotQueue,
   pool: Pool<P>,
+  deadlines: Deadlines,
   last_thread_id: Int = no_thread,
+  last_wait_id: Int = 0,
   pub readonly now: Ticks = 0,
 }
 
 // The id in a vacant slot.
 const no_thread = 0
+
+// A thread's own code can be in a wait, and so can a procedure of each privilege.
+const waits_per_thread = 4
 
 // Allocates room for that many threads and records at once. No later call allocates.
 pub fn Dispatcher.new(max_threads: u32, max_records: u32) -> Dispatcher<P> {
@@ -53,6 +68,7 @@ pub fn Dispatcher.new(max_threads: u32, max_records: u32) -> Dispatcher<P> {
     vacant: SlotQueue.full(max_threads),
     ready: SlotQueue.empty(max_threads),
     pool: Pool<P>.new(max_records),
+    deadlines: Deadlines.new(Int(max_threads) * waits_per_thread),
   }
 }
 
@@ -86,6 +102,7 @@ pub fn Dispatcher.queue(edit self, take reservation: Reservation, take procedure
 
   Target { thread_slot: slot, level } = @pool.target(reservation)
   @pool.push(edit @threads[slot].queue(level), reservation, procedure, @now)
+  if level == :user { @interrupt_if_invited(slot) }
   @mark_if_ready(slot)
 }
 
@@ -128,6 +145,82 @@ pub fn Dispatcher.leave(edit self, thread: Thread, region: Region) fails Refusal
   @mark_if_ready(slot)
 }
 
+// Waits and time
+
+// Puts the running code to sleep until a signal or the deadline. If the wait is interruptible, a
+// user procedure ends it too, unless the thread's level or a region holds that off. The first of
+// these decides the outcome, which `poll` reports.
+pub fn Dispatcher.wait(
+  edit self,
+  thread: Thread,
+  deadline: Ticks? = none,
+  is_interruptible: Bool = false,
+) -> Wait fails Refusal {
+  claim never allocates
+
+  slot = @live_slot(thread)
+  depth = @threads[slot].context.depth
+  id = @last_wait_id + 1
+  @threads[slot].context.begin_wait(id, deadline, is_interruptible)
+  @last_wait_id = id
+
+  // This comes first, so that a wait of no length still lets in what's already queued.
+  @interrupt_if_invited(slot)
+  if deadline is some(time) and @threads[slot].context.outcome() is none {
+    if time > @now {
+      @deadlines.add(deadline_key(slot, depth), time)
+    } else {
+      @settle(slot, depth, :timed_out)
+    }
+  }
+
+  Wait { slot, depth, id }
+}
+
+// Reports that the awaited event has happened. Returns false if the wait already had an outcome, so
+// that a lock or a semaphore can pass the signal to its next waiter.
+pub fn Dispatcher.signal(edit self, wait: Wait) -> Bool {
+  claim never allocates
+
+  state = @threads.get(wait.slot) else return false
+  if state.context.unsettled_wait(wait.depth)?.id != wait.id { return false }
+  @settle(wait.slot, wait.depth, :signaled)
+  true
+}
+
+// Sets the clock, and times out each wait whose deadline it reaches, earliest first.
+pub fn Dispatcher.advance_to(edit self, time: Ticks) fails Refusal {
+  claim never allocates
+
+  if time < @now { fail :time_reversed }
+  @now = time
+  while @deadlines.pop_expired(time) is some(key) {
+    @settle(u32(key / waits_per_thread), key % waits_per_thread, :timed_out)
+  }
+}
+
+// When the next wait will time out, for a host that sets a one-shot timer.
+pub fn Dispatcher.next_deadline(self) -> Ticks? { @deadlines.earliest() }
+
+fn Dispatcher.interrupt_if_invited(edit self, slot: u32) {
+  state = @threads[slot]
+  if not state.queue(:user).is_empty() and state.context.invites_user() {
+    @settle(slot, 0, :interrupted)
+  }
+}
+
+fn Dispatcher.settle(edit self, slot: u32, depth: Depth, outcome: Outcome) {
+  proved require if outcome == :interrupted {
+    depth == 0 and slot < @threads.size and @threads[slot].context.invites_user()
+  }
+
+  @threads[slot].context.settle(depth, outcome)
+  @deadlines.remove(deadline_key(slot, depth))
+  @mark_if_ready(slot)
+}
+
+fn deadline_key(slot: u32, depth: Depth) -> Size { Int(slot) * waits_per_thread + depth }
+
 // Delivery
 
 // Returns a thread for which `poll` has something, and the host then has to poll it. Threads take
@@ -150,6 +243,10 @@ pub fn Dispatcher.poll(edit self, thread: Thread) -> Step<P> fails Refusal {
   due = @threads[slot].due() else return :nothing
   step: Step<P> = match due {
     :start(level) => :run(@start(slot, level))
+    :wake(outcome) => {
+      @threads[slot].context.end_wait()
+      :wake(outcome)
+    }
   }
 
   @mark_if_ready(slot)

@@ -2,18 +2,26 @@
 
 import ./levels { Level, Privilege, Region }
 import ./refusal { Refusal }
+import ./ticks { Ticks }
 
 // Names one procedure, from when its record is reserved. Ids count up from 1 and aren't reused.
 pub type ProcedureId = distinct Int
 
-// The thread's own code, or one procedure in progress. Each has its own level and regions, so a
-// procedure can't undo the protection of the code that it interrupted.
+// Why a wait ended.
+pub type Outcome = signaled | timed_out | interrupted
+
+// A wait is settled once it has an outcome, but it only ends when no procedure needs the thread.
+pub data WaitState { id: Int, deadline: Ticks?, is_interruptible: Bool, outcome: Outcome? = none }
+
+// The thread's own code, or one procedure in progress. Each has its own level, regions and wait, so
+// a procedure can't disturb those of the code that it interrupted.
 pub data Frame {
   procedure: ProcedureId? = none,
   base_level: Level = :normal,
   level: Level = :normal,
   critical_regions: Int = 0,
   guarded_regions: Int = 0,
+  wait: WaitState? = none,
 }
 
 fn Frame.admits(self, level: Privilege) -> Bool {
@@ -44,11 +52,20 @@ pub type Context { pub readonly frames: [Frame; 4], pub readonly depth: Depth }
     every outer in 0..inner { may_interrupt(@frames[inner].base_level, @frames[outer]) }
   }
 
+  // Only a wait that opted in is ever interrupted.
+  claim every frame in @frames {
+    if frame.wait is some(wait) and wait.outcome == :interrupted { wait.is_interruptible }
+  }
+
 pub spec fn may_interrupt(level: Level, frame: Frame) -> Bool {
   frame.guarded_regions == 0 and match level {
     :kernel => frame.level != :kernel
     :service => frame.critical_regions == 0 and frame.level is :normal | :user
-    :user => frame.critical_regions == 0 and frame.level == :normal
+    :user => frame.critical_regions == 0
+      and frame.level == :normal
+      and frame.wait is some(wait)
+      and wait.is_interruptible
+      and wait.outcome == :interrupted
     :normal => false
   }
 }
@@ -60,7 +77,7 @@ pub fn Context.top(self) -> read Frame { @frames[@depth] }
 pub fn Context.can_start(self, level: Privilege) -> Bool {
   claim result == may_interrupt(level, @top())
 
-  @top().admits(level)
+  @top().admits(level) and (level != :user or @outcome() == :interrupted)
 }
 
 pub fn Context.start(edit self, procedure: ProcedureId, level: Privilege) {
@@ -72,19 +89,60 @@ pub fn Context.start(edit self, procedure: ProcedureId, level: Privilege) {
 
 pub fn Context.finish(edit self, procedure: ProcedureId) {
   if @depth == 0 or @top().procedure != procedure { fail Refusal.not_running }
+  @check_awake()
   if @top().is_protected() { fail Refusal.still_protected }
   @depth -= 1
 }
 
 // Returns the level that the running code had before.
 pub fn Context.set_level(edit self, level: Level) -> Level {
+  @check_awake()
   if @top().base_level.is_above(level) { fail Refusal.below_own_level }
   replace(edit @frames[@depth].level, level)
 }
 
-pub fn Context.enter(edit self, region: Region) { @frames[@depth].open_regions(region) += 1 }
+pub fn Context.enter(edit self, region: Region) {
+  @check_awake()
+  @frames[@depth].open_regions(region) += 1
+}
 
 pub fn Context.leave(edit self, region: Region) {
+  @check_awake()
   if @top().open_regions(region) == 0 { fail Refusal.not_in_region }
   @frames[@depth].open_regions(region) -= 1
+}
+
+pub fn Context.begin_wait(edit self, id: Int, deadline: Ticks?, is_interruptible: Bool) {
+  @check_awake()
+  @frames[@depth].wait = WaitState { id, deadline, is_interruptible }
+}
+
+pub fn Context.unsettled_wait(self, depth: Depth) -> read WaitState? {
+  if @frames[depth].wait is some(wait) and wait.outcome is none { wait } else { none }
+}
+
+// Whether a user procedure would interrupt the wait of the thread's own code. It does so even while
+// the thread is borrowed, and then starts once the thread is given back.
+pub fn Context.invites_user(self) -> Bool {
+  @unsettled_wait(0) is some(wait) and wait.is_interruptible and @frames[0].admits(:user)
+}
+
+pub fn Context.settle(edit self, depth: Depth, outcome: Outcome) {
+  require @unsettled_wait(depth) is not none
+  proved require if outcome == :interrupted { depth == 0 and @invites_user() }
+
+  if edit @frames[depth].wait is some(wait) { wait.outcome = outcome }
+}
+
+// The outcome of the innermost code's wait, if it's in one that has been settled.
+pub fn Context.outcome(self) -> Outcome? { (try @top().wait).outcome }
+
+pub fn Context.end_wait(edit self) {
+  proved require @outcome() is not none
+
+  @frames[@depth].wait = none
+}
+
+fn Context.check_awake(self) {
+  if @top().wait is not none { fail Refusal.waiting }
 }

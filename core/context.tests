@@ -4,6 +4,8 @@ fn startable(context: Context) -> List<Privilege> {
 
 test "only a higher privilege can interrupt a procedure" {
   var context = Context.new()
+  context.begin_wait(1, none, is_interruptible: true)
+  context.settle(0, :interrupted)
   context.start(1, :user)
   expect startable(context) == [:kernel, :service]
   context.start(2, :service)

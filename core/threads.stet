@@ -1,6 +1,6 @@
 // All that's kept for one thread, and the rule for what it does next.
 
-import ./context { Context }
+import ./context { Context, Outcome }
 import ./levels { Privilege, highest_first }
 import ./records { Queue }
 
@@ -12,7 +12,7 @@ pub data ThreadState {
 
 pub fn ThreadState.queue(self, level: Privilege) -> edit Queue { @queues[Int(level) - 1] }
 
-pub type Due = start(Privilege)
+pub type Due = start(Privilege) | wake(Outcome)
 
 // What has to happen in the thread before its running code goes on.
 pub fn ThreadState.due(self) -> Due? {
@@ -29,7 +29,7 @@ pub fn ThreadState.due(self) -> Due? {
     if not @queue(level).is_empty() and @context.can_start(level) { return :start(level) }
   }
 
-  none
+  :wake(try @context.outcome())
 }
 
 spec fn ThreadState.can_deliver(self, level: Privilege) -> Bool {

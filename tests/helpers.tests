@@ -24,6 +24,7 @@ pub fn drain(edit kernel: Dispatcher<Text>) -> List<Text> {
         kernel.finish(thread, call.id)
         call.procedure
       }
+      :wake(outcome) => "{thread.id} {outcome}"
       :nothing => panic("a ready thread had nothing to do")
     })
   }
