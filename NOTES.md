@@ -17,3 +17,4 @@
 ## Other rules
 - A wait whose deadline has already been reached times out at once, unless it lets in a user procedure that's already queued.
 - Waits with equal deadlines time out in the order that they began.
+- A thread may exit inside a region or at a raised level. Neither holds off the discards, which go from the highest privilege down.

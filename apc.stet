@@ -37,9 +37,20 @@ Wait is Equal
 
 // What has to happen next in a thread.
 pub type Step<P: Owned> =
-  | run(Delivery<P>)  // Run this procedure, and then call `finish`.
-  | wake(Outcome)     // The wait is over, so resume the code that began it.
-  | nothing           // The thread carries on as it was, running or asleep.
+  | run(Delivery<P>)      // Run this procedure, and then call `finish`.
+  | wake(Outcome)         // The wait is over, so resume the code that began it.
+  | discard(Delivery<P>)  // The thread has exited, so clean up after this procedure instead.
+  | gone                  // The thread has exited, and its last record is free.
+  | nothing               // The thread carries on as it was, running or asleep.
+
+// The level and the wait are those of the thread's innermost code.
+pub data Status {
+  level: Level,
+  procedures_in_progress: Int,
+  is_waiting: Bool,
+  has_exited: Bool,
+  records: Int,
+}
 
 // It can't be copied, since each copy would deliver the same procedures.
 pub unique type Dispatcher<P: Owned> {
@@ -84,6 +95,32 @@ pub fn Dispatcher.spawn(edit self) -> Thread fails Refusal {
   Thread { slot, id: @last_thread_id }
 }
 
+// Ends the thread, which has to be running its own code. From then on `poll` discards each of its
+// procedures, including those queued later, and returns `:gone` once it has no records left.
+pub fn Dispatcher.exit(edit self, thread: Thread) fails Refusal {
+  claim never allocates
+
+  slot = @live_slot(thread)
+  edit state = @threads[slot]
+  if state.context.depth > 0 { fail :in_procedure }
+  state.context.check_awake()
+  state.has_exited = true
+  @mark_if_ready(slot)
+}
+
+pub fn Dispatcher.status(self, thread: Thread) -> Status fails Refusal {
+  claim never allocates
+
+  state = @threads[@slot_of(thread)]
+  Status {
+    level: state.context.top().level,
+    procedures_in_progress: state.context.depth,
+    is_waiting: state.context.top().wait is not none,
+    has_exited: state.has_exited,
+    records: state.records,
+  }
+}
+
 // Records
 
 // Sets a record aside as a request begins, while there's still a caller to refuse. Pass the
@@ -93,7 +130,9 @@ pub fn Dispatcher.reserve(edit self, thread: Thread, level: Privilege) -> Reserv
   claim never allocates
 
   slot = @live_slot(thread)
-  @pool.reserve(Target { thread_slot: slot, level }) else fail :out_of_records
+  reservation = @pool.reserve(Target { thread_slot: slot, level }) else fail :out_of_records
+  @threads[slot].records += 1
+  reservation
 }
 
 // Queues a procedure for the thread and the level that the record was reserved for.
@@ -110,8 +149,10 @@ pub fn Dispatcher.queue(edit self, take reservation: Reservation, take procedure
 pub fn Dispatcher.release(edit self, take reservation: Reservation) {
   claim never allocates
 
-  _ = @pool.target(reservation)
+  slot = @pool.target(reservation).thread_slot
   @pool.release(reservation)
+  @threads[slot].records -= 1
+  @mark_if_ready(slot)
 }
 
 pub fn Dispatcher.free_records(self) -> Int { @pool.free_count }
@@ -239,13 +280,18 @@ pub fn Dispatcher.next_ready(edit self) -> Thread? {
 pub fn Dispatcher.poll(edit self, thread: Thread) -> Step<P> fails Refusal {
   claim never allocates
 
-  slot = @live_slot(thread)
+  slot = @slot_of(thread)
   due = @threads[slot].due() else return :nothing
   step: Step<P> = match due {
     :start(level) => :run(@start(slot, level))
     :wake(outcome) => {
       @threads[slot].context.end_wait()
       :wake(outcome)
+    }
+    :discard(level) => :discard(@dequeue(slot, level))
+    :retire => {
+      @retire(slot)
+      :gone
     }
   }
 
@@ -265,10 +311,19 @@ pub fn Dispatcher.finish(edit self, thread: Thread, id: ProcedureId) fails Refus
 fn Dispatcher.start(edit self, slot: u32, level: Privilege) -> Delivery<P> {
   proved require slot < @threads.size and @threads[slot].context.can_start(level)
 
-  edit state = @threads[slot]
-  delivery = @pool.pop(edit state.queue(level), @now)
-  state.context.start(delivery.id, level)
+  delivery = @dequeue(slot, level)
+  @threads[slot].context.start(delivery.id, level)
   delivery
+}
+
+fn Dispatcher.dequeue(edit self, slot: u32, level: Privilege) -> Delivery<P> {
+  @threads[slot].records -= 1
+  @pool.pop(edit @threads[slot].queue(level), @now)
+}
+
+fn Dispatcher.retire(edit self, slot: u32) {
+  @threads[slot] = ThreadState { id: no_thread }
+  @vacant.add(slot)
 }
 
 // Every change that can make something due has to end with this.
@@ -277,6 +332,12 @@ fn Dispatcher.mark_if_ready(edit self, slot: u32) {
 }
 
 fn Dispatcher.live_slot(self, thread: Thread) -> u32 fails Refusal {
+  slot = @slot_of(thread)
+  if @threads[slot].has_exited { fail :exited }
+  slot
+}
+
+fn Dispatcher.slot_of(self, thread: Thread) -> u32 fails Refusal {
   if @threads.get(thread.slot)?.id != thread.id { fail :no_such_thread }
   thread.slot
 }

@@ -143,6 +143,6 @@ pub fn Context.end_wait(edit self) {
   @frames[@depth].wait = none
 }
 
-fn Context.check_awake(self) {
+pub fn Context.check_awake(self) {
   if @top().wait is not none { fail Refusal.waiting }
 }

@@ -8,11 +8,15 @@ pub data ThreadState {
   id: Int,
   context: Context = Context.new(),
   queues: [Queue; 3] = [Queue.new(); 3],
+
+  // Counts those that are reserved as well as those that are queued.
+  records: u32 = 0,
+  has_exited: Bool = false,
 }
 
 pub fn ThreadState.queue(self, level: Privilege) -> edit Queue { @queues[Int(level) - 1] }
 
-pub type Due = start(Privilege) | wake(Outcome)
+pub type Due = start(Privilege) | wake(Outcome) | discard(Privilege) | retire
 
 // What has to happen in the thread before its running code goes on.
 pub fn ThreadState.due(self) -> Due? {
@@ -25,6 +29,13 @@ pub fn ThreadState.due(self) -> Due? {
     }
   }
 
+  // Nothing is discarded from a live thread, and nothing is left behind in one that's retired.
+  claim if result is some(:discard(level)) { @has_exited and not @queue(level).is_empty() }
+  claim (result == :retire)
+    == (@has_exited and @records == 0 and @queues.all(queue => queue.is_empty()))
+
+  if @has_exited { return @cleanup_due() }
+
   for level in highest_first {
     if not @queue(level).is_empty() and @context.can_start(level) { return :start(level) }
   }
@@ -32,6 +43,16 @@ pub fn ThreadState.due(self) -> Due? {
   :wake(try @context.outcome())
 }
 
+// The slot isn't reused while a request is in flight, or its procedure would reach the wrong
+// thread.
+fn ThreadState.cleanup_due(self) -> Due? {
+  for level in highest_first {
+    if not @queue(level).is_empty() { return :discard(level) }
+  }
+
+  if @records == 0 { :retire } else { none }
+}
+
 spec fn ThreadState.can_deliver(self, level: Privilege) -> Bool {
-  not @queue(level).is_empty() and @context.can_start(level)
+  not @has_exited and not @queue(level).is_empty() and @context.can_start(level)
 }

@@ -25,6 +25,8 @@ pub fn drain(edit kernel: Dispatcher<Text>) -> List<Text> {
         call.procedure
       }
       :wake(outcome) => "{thread.id} {outcome}"
+      :discard(call) => "discard {call.procedure}"
+      :gone => "{thread.id} gone"
       :nothing => panic("a ready thread had nothing to do")
     })
   }
