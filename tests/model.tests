@@ -1,0 +1,202 @@
+// A slow, plain version of the rules, which shares no code with the package. Levels are the numbers
+// 0 to 3, things are named by their ids, and each call returns its answer as text.
+
+const user = 1
+const kernel = 3
+
+pub data Request { id: Int, thread: Int, level: Int, queued_at: Int = 0 }
+pub data Sleep { deadline: Int?, permits_user: Bool, outcome: Text? = none }
+
+// A thread's own code has the id 0.
+pub data Activity {
+  id: Int,
+  own_level: Int,
+  level: Int,
+  regions: List<Text> = [],
+  sleep: Int? = none,
+}
+
+pub data ModelThread { stack: List<Activity>, has_exited: Bool = false }
+
+pub data Model {
+  max_threads: Int,
+  max_records: Int,
+  now: Int = 0,
+  threads: Map<Int, ModelThread> = Map(),
+  threads_made: Int = 0,
+  requests_made: Int = 0,
+  reserved: List<Request> = [],
+  queued: List<Request> = [],
+  sleeps: List<Sleep> = [],
+}
+
+pub fn Model.spawn(edit self) -> Text {
+  if @threads.size == @max_threads { return "out_of_threads" }
+  @threads_made += 1
+  @threads[@threads_made] = ModelThread { stack: [Activity { id: 0, own_level: 0, level: 0 }] }
+  "{@threads_made}"
+}
+
+pub fn Model.exit(edit self, thread: Int) -> Text {
+  if @threads.has(thread) and @thread(thread).stack.size > 1 { return "in_procedure" }
+  if @why_cannot_act(thread) is some(why) { return why }
+  @thread(thread).has_exited = true
+  "ok"
+}
+
+pub fn Model.reserve(edit self, thread: Int, level: Int) -> Text {
+  if @why_dead(thread) is some(why) { return why }
+  if @reserved.size + @queued.size == @max_records { return "out_of_records" }
+  @requests_made += 1
+  @reserved.push(Request { id: @requests_made, thread, level })
+  "{@requests_made}"
+}
+
+pub fn Model.queue(edit self, position: Int) {
+  @queued.push(Request { ..@reserved[position], queued_at: @now })
+  @reserved.remove(position)
+  @decide_sleeps()
+}
+
+pub fn Model.set_level(edit self, thread: Int, level: Int) -> Text {
+  if @why_cannot_act(thread) is some(why) { return why }
+  if level < @top(thread).own_level { return "below_own_level" }
+  "{replace(edit @top(thread).level, level)}"
+}
+
+pub fn Model.enter(edit self, thread: Int, region: Str) -> Text {
+  if @why_cannot_act(thread) is some(why) { return why }
+  @top(thread).regions.push(region)
+  "ok"
+}
+
+pub fn Model.leave(edit self, thread: Int, region: Str) -> Text {
+  if @why_cannot_act(thread) is some(why) { return why }
+  position = @top(thread).regions.find_where(open => open == region) else return "not_in_region"
+  @top(thread).regions.remove(position)
+  "ok"
+}
+
+pub fn Model.wait(edit self, thread: Int, deadline: Int?, opts_in: Bool) -> Text {
+  if @why_cannot_act(thread) is some(why) { return why }
+  @sleeps.push(Sleep { deadline, permits_user: opts_in and @allows(thread, user) })
+  @top(thread).sleep = @sleeps.size - 1
+  @decide_sleeps()
+  "ok"
+}
+
+pub fn Model.signal(edit self, sleep: Int) -> Bool {
+  if @sleeps[sleep].outcome is not none { return false }
+  @sleeps[sleep].outcome = "signaled"
+  true
+}
+
+pub fn Model.advance_to(edit self, time: Int) {
+  @now = time
+  @decide_sleeps()
+}
+
+pub fn Model.poll(edit self, thread: Int) -> Text {
+  if not @threads.has(thread) { return "no_such_thread" }
+  if not @has_work(thread) { return "nothing" }
+
+  if @next_request(thread) is some(request) {
+    @queued.retain(other => other.id != request.id)
+    details = "{request.id} at level {request.level} after {@now - request.queued_at}"
+    if @thread(thread).has_exited { return "discard {details}" }
+    @thread(thread).stack
+      .push(Activity { id: request.id, own_level: request.level, level: request.level })
+    return "run {details}"
+  }
+
+  if @outcome(thread) is some(outcome) {
+    @top(thread).sleep = none
+    return "wake {outcome}"
+  }
+
+  _ = @threads.swap_remove(thread)
+  "gone"
+}
+
+pub fn Model.finish(edit self, thread: Int, id: Int) -> Text {
+  if @why_dead(thread) is some(why) { return why }
+  top = @top(thread)
+  if id == 0 or top.id != id { return "not_running" }
+  if top.sleep is not none { return "waiting" }
+  if top.level != top.own_level or top.regions != [] { return "still_protected" }
+  _ = @thread(thread).stack.pop()
+  "ok"
+}
+
+pub fn Model.has_work(self, thread: Int) -> Bool {
+  @next_request(thread) is not none
+    or @outcome(thread) is not none
+    or (@thread(thread).has_exited and @records_of(thread) == 0)
+}
+
+pub fn Model.records_of(self, thread: Int) -> Int {
+  (@reserved + @queued).count(request => request.thread == thread)
+}
+
+pub fn Model.next_deadline(self) -> Int? {
+  @sleeps.filter_map(sleep => if sleep.outcome is none { sleep.deadline } else { none }).min()
+}
+
+fn Model.next_request(self, thread: Int) -> Request? {
+  for level in reverse user..=kernel {
+    may_run = @allows(thread, level) and (level != user or @outcome(thread) == "interrupted")
+    for request in @queued {
+      if request.thread == thread
+          and request.level == level
+          and (may_run or @thread(thread).has_exited) {
+        return request
+      }
+    }
+  }
+
+  none
+}
+
+// This asks everything that's in progress in the thread, where the package asks only the innermost.
+fn Model.allows(self, thread: Int, level: Int) -> Bool {
+  @thread(thread).stack.all(activity => {
+    level > activity.level
+      and activity.regions.all(region => region == "critical" and level == kernel)
+  })
+}
+
+fn Model.decide_sleeps(edit self) {
+  for request in @queued {
+    sleep = @thread(request.thread).stack[0].sleep else continue
+    if request.level == user and @sleeps[sleep].permits_user and @sleeps[sleep].outcome is none {
+      @sleeps[sleep].outcome = "interrupted"
+    }
+  }
+
+  for edit sleep in @sleeps {
+    if sleep.outcome is none and sleep.deadline is some(deadline) and deadline <= @now {
+      sleep.outcome = "timed_out"
+    }
+  }
+}
+
+fn Model.why_dead(self, thread: Int) -> Text? {
+  if not @threads.has(thread) { return "no_such_thread" }
+  if @thread(thread).has_exited { "exited" } else { none }
+}
+
+fn Model.why_cannot_act(self, thread: Int) -> Text? {
+  if @why_dead(thread) is some(why) { return why }
+  if @top(thread).sleep is none { none } else { "waiting" }
+}
+
+fn Model.outcome(self, thread: Int) -> Text? { @sleeps[try @top(thread).sleep].outcome }
+
+fn Model.thread(self, id: Int) -> edit ModelThread {
+  @threads.get(id) else panic("the thread is gone")
+}
+
+pub fn Model.top(self, thread: Int) -> edit Activity {
+  edit stack = @thread(thread).stack
+  stack[stack.size - 1]
+}

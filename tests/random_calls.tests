@@ -1,0 +1,230 @@
+// Several threads make random calls, in a dispatcher and in the plain model, which have to agree.
+
+import apc {
+  Delivery, Dispatcher, Level, Privilege, ProcedureId, Refusal, Region, Reservation, Status, Thread,
+  Wait,
+}
+import random
+import ./model { Model }
+
+const max_threads = 4
+const max_records = 12
+
+// Each procedure's value is its id. `sent` and `received` list them by thread and level, and don't
+// depend on the model.
+type Trial {
+  rng: random.Rng,
+  kernel: Dispatcher<Int> = Dispatcher<Int>.new(max_threads, max_records),
+  plain: Model = Model { max_threads, max_records },
+  threads: List<Thread> = [],
+  reservations: List<Reservation> = [],
+  waits: List<Wait> = [],
+  sent: Map<(Int, Int), List<Int>> = Map(),
+  received: Map<(Int, Int), List<Int>> = Map(),
+  seen: Set<Text> = Set(),
+}
+
+test "short runs agree with the model" (seed: u32) { _ = run(seed, steps: 200) }
+
+test "a long run agrees with the model, and reaches every case" {
+  seen = run(1, steps: 20_000)
+  for answer in ["run", "discard", "gone", "signaled", "timed_out", "interrupted", "depth=3"] {
+    expect seen.has(answer)
+  }
+
+  for refusal in Refusal.all { expect refusal == :time_reversed or seen.has(refusal.name) }
+}
+
+// Returns the words in the answers that came up.
+fn run(seed: u32, steps: Int) -> Set<Text> {
+  var trial = Trial { rng: random.new(seed) }
+  trial.spawn()
+  for _ in 0..steps {
+    trial.step()
+    trial.compare_states()
+  }
+
+  trial.shut_down()
+
+  // Every procedure came out exactly once, in its own thread, and in order within its level.
+  expect trial.received == trial.sent
+  expect trial.kernel.free_records() == max_records
+  trial.seen
+}
+
+fn Trial.step(edit self) {
+  thread = @pick_thread()
+  match @rng.below(100) {
+    0 => @compare(@plain.exit(thread.id), done(() => @kernel.exit(thread)))
+    1..=3 => @spawn()
+    4..=19 => @reserve(thread)
+    20..=34 => if @reservations.size > 0 { @complete(@rng.below(@reservations.size)) }
+    35..=40 => @change_protection(thread)
+    41..=47 => @drop_protection(thread)
+    48..=57 => @wait(thread)
+    58..=62 => if @waits.size > 0 { @signal(@waits.size - 1 - @rng.below(min(@waits.size, 8))) }
+    63..=65 => if @plain.threads.has(thread.id) and @plain.top(thread.id).sleep is some(wait) {
+      @signal(wait)
+    }
+    66..=70 => {
+      @plain.advance_to(@plain.now + @rng.below(4))
+      @kernel.advance_to(@plain.now)
+    }
+    71..=77 => @poll(thread)
+    78..=89 => @serve_one()
+    else => @finish(thread, is_mistaken: @rng.chance(0.1))
+  }
+}
+
+// Now and then, this picks one that's gone.
+fn Trial.pick_thread(edit self) -> Thread {
+  if @rng.chance(0.95) and @rng.choice(@plain.threads.keys()) is some(id) {
+    return @threads[id - 1]
+  }
+
+  @threads[@rng.below(@threads.size)]
+}
+
+fn Trial.spawn(edit self) {
+  @compare(
+    @plain.spawn(),
+    answer(() => {
+      thread = @kernel.spawn()
+      @threads.push(thread)
+      "{thread.id}"
+    }),
+  )
+}
+
+fn Trial.reserve(edit self, thread: Thread) {
+  level: Privilege = Level.all[1 + @rng.below(3)]
+  @compare(
+    @plain.reserve(thread.id, Int(level)),
+    answer(() => {
+      reservation = @kernel.reserve(thread, level)
+      id = Int(reservation.id)
+      @reservations.push(reservation)
+      "{id}"
+    }),
+  )
+}
+
+fn Trial.complete(edit self, position: Int) {
+  reservation = @reservations.remove(position)
+  if @rng.chance(0.1) {
+    @kernel.release(reservation)
+    @plain.reserved.remove(position)
+    return
+  }
+
+  request = @plain.reserved[position]
+  @sent.get_or_insert((request.thread, request.level), []).push(request.id)
+  @kernel.queue(reservation, request.id)
+  @plain.queue(position)
+}
+
+fn Trial.change_protection(edit self, thread: Thread) {
+  region = Region.all[@rng.below(2)]
+  match @rng.below(3) {
+    0 => @compare(@plain.enter(thread.id, region.name), done(() => @kernel.enter(thread, region)))
+    1 => @leave(thread, region)
+    else => @set_level(thread, Level.all[@rng.below(4)])
+  }
+}
+
+fn Trial.drop_protection(edit self, thread: Thread) {
+  for region in Region.all { @leave(thread, region) }
+  for level in reverse Level.all { @set_level(thread, level) }
+}
+
+fn Trial.leave(edit self, thread: Thread, region: Region) {
+  @compare(@plain.leave(thread.id, region.name), done(() => @kernel.leave(thread, region)))
+}
+
+fn Trial.set_level(edit self, thread: Thread, level: Level) {
+  before = answer(() => "{Int(@kernel.set_level(thread, level))}")
+  @compare(@plain.set_level(thread.id, Int(level)), before)
+}
+
+fn Trial.wait(edit self, thread: Thread) {
+  deadline: Int? = if @rng.chance(0.8) { max(0, @plain.now - 1 + @rng.below(10)) } else { none }
+  opts_in = @rng.chance(0.6)
+  began = done(() => @waits.push(@kernel.wait(thread, deadline, opts_in)))
+  @compare(@plain.wait(thread.id, deadline, opts_in), began)
+}
+
+fn Trial.signal(edit self, wait: Int) { expect @kernel.signal(@waits[wait]) == @plain.signal(wait) }
+
+fn Trial.serve_one(edit self) {
+  if @kernel.next_ready() is some(thread) {
+    expect @plain.has_work(thread.id)
+    @poll(thread)
+  } else {
+    expect @plain.threads.all((id, _) => not @plain.has_work(id))
+  }
+}
+
+fn Trial.poll(edit self, thread: Thread) {
+  step = answer(() => match @kernel.poll(thread) {
+    :run(call) => "run {@receive(thread, call)}"
+    :discard(call) => "discard {@receive(thread, call)}"
+    :wake(outcome) => "wake {outcome}"
+    :gone => "gone"
+    :nothing => "nothing"
+  })
+
+  @compare(@plain.poll(thread.id), step)
+}
+
+fn Trial.receive(edit self, thread: Thread, call: Delivery<Int>) -> Text {
+  @received.get_or_insert((thread.id, Int(call.level)), []).push(call.procedure)
+  "{Int(call.id)} at level {Int(call.level)} after {call.delay}"
+}
+
+fn Trial.finish(edit self, thread: Thread, is_mistaken: Bool) {
+  running = if @plain.threads.has(thread.id) { @plain.top(thread.id).id } else { 0 }
+  id = running - Int(is_mistaken)
+  @compare(@plain.finish(thread.id, id), done(() => @kernel.finish(thread, ProcedureId(id))))
+}
+
+// Brings every thread back to its own code, and has it exit.
+fn Trial.shut_down(edit self) {
+  for wait in 0..@waits.size { @signal(wait) }
+  while @reservations.size > 0 { @complete(0) }
+  while @plain.threads.size > 0 {
+    thread = @pick_thread()
+    @drop_protection(thread)
+    @finish(thread, is_mistaken: false)
+    @compare(@plain.exit(thread.id), done(() => @kernel.exit(thread)))
+    @serve_one()
+  }
+}
+
+fn Trial.compare(edit self, expected: Str, actual: Str) {
+  expect actual == expected
+  for word in actual.words() { @seen.add(word) }
+}
+
+fn Trial.compare_states(edit self) {
+  expect @kernel.next_deadline() == @plain.next_deadline()
+  expect @kernel.free_records() == max_records - @plain.reserved.size - @plain.queued.size
+  for id, thread in @plain.threads {
+    @seen.add("depth={thread.stack.size - 1}")
+    expect @kernel.status(@threads[id - 1]) == Status {
+      level: Level.all[@plain.top(id).level],
+      procedures_in_progress: thread.stack.size - 1,
+      is_waiting: @plain.top(id).sleep is not none,
+      has_exited: thread.has_exited,
+      records: @plain.records_of(id),
+    }
+  }
+}
+
+fn answer(call: fn() -> Text fails Refusal) -> Text {
+  call() catch refusal { refusal.name }
+}
+
+fn done(call: fn() fails Refusal) -> Text {
+  call() catch refusal { return refusal.name }
+  "ok"
+}
