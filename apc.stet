@@ -6,7 +6,7 @@
 
 pub module
 
-import ./core/context { Depth }
+import ./core/context
 import ./core/deadlines { Deadlines }
 import ./core/levels
 import ./core/records { Pool, Target }
@@ -14,8 +14,14 @@ import ./core/refusal
 import ./core/slot_queue { SlotQueue }
 import ./core/threads { ThreadState }
 import ./core/ticks
+import ./core/tracing
+
+pub type Depth = context.Depth
 
 pub type Delivery<P: Owned> = records.Delivery<P>
+pub type Event = tracing.Event
+pub type EventKind = tracing.EventKind
+pub type Hold = context.Hold
 pub type Level = levels.Level
 pub type Outcome = context.Outcome
 pub type Privilege = levels.Privilege
@@ -24,6 +30,7 @@ pub type Refusal = refusal.Refusal
 pub type Region = levels.Region
 pub type Reservation = records.Reservation
 pub type Ticks = ticks.Ticks
+pub type Trace = tracing.Trace
 
 // Names a thread of one dispatcher. Ids count up from 1 and aren't reused.
 pub type Thread { slot: u32, pub readonly id: Int }
@@ -64,6 +71,7 @@ pub unique type Dispatcher<P: Owned> {
   last_thread_id: Int = no_thread,
   last_wait_id: Int = 0,
   pub readonly now: Ticks = 0,
+  pub readonly trace: Trace,
 }
 
 // The id in a vacant slot.
@@ -72,14 +80,16 @@ const no_thread = 0
 // A thread's own code can be in a wait, and so can a procedure of each privilege.
 const waits_per_thread = 4
 
-// Allocates room for that many threads and records at once. No later call allocates.
-pub fn Dispatcher.new(max_threads: u32, max_records: u32) -> Dispatcher<P> {
+// Allocates room for that many threads and records at once, and for a trace of the latest
+// `max_events`. After that, only reading the trace allocates.
+pub fn Dispatcher.new(max_threads: u32, max_records: u32, max_events: u32 = 0) -> Dispatcher<P> {
   Dispatcher {
     threads: List.filled(max_threads, ThreadState { id: no_thread }),
     vacant: SlotQueue.full(max_threads),
     ready: SlotQueue.empty(max_threads),
     pool: Pool<P>.new(max_records),
     deadlines: Deadlines.new(Int(max_threads) * waits_per_thread),
+    trace: Trace.new(max_events),
   }
 }
 
@@ -92,6 +102,7 @@ pub fn Dispatcher.spawn(edit self) -> Thread fails Refusal {
   slot = @vacant.pop() else fail :out_of_threads
   @last_thread_id += 1
   @threads[slot] = ThreadState { id: @last_thread_id }
+  @log(slot, :spawned)
   Thread { slot, id: @last_thread_id }
 }
 
@@ -105,6 +116,7 @@ pub fn Dispatcher.exit(edit self, thread: Thread) fails Refusal {
   if state.context.depth > 0 { fail :in_procedure }
   state.context.check_awake()
   state.has_exited = true
+  @log(slot, :exited)
   @mark_if_ready(slot)
 }
 
@@ -132,6 +144,7 @@ pub fn Dispatcher.reserve(edit self, thread: Thread, level: Privilege) -> Reserv
   slot = @live_slot(thread)
   reservation = @pool.reserve(Target { thread_slot: slot, level }) else fail :out_of_records
   @threads[slot].records += 1
+  @log(slot, :reserved(reservation.id, level))
   reservation
 }
 
@@ -140,6 +153,7 @@ pub fn Dispatcher.queue(edit self, take reservation: Reservation, take procedure
   claim never allocates
 
   Target { thread_slot: slot, level } = @pool.target(reservation)
+  @log(slot, :queued(reservation.id, level, @threads[slot].hold(level)))
   @pool.push(edit @threads[slot].queue(level), reservation, procedure, @now)
   if level == :user { @interrupt_if_invited(slot) }
   @mark_if_ready(slot)
@@ -150,6 +164,7 @@ pub fn Dispatcher.release(edit self, take reservation: Reservation) {
   claim never allocates
 
   slot = @pool.target(reservation).thread_slot
+  @log(slot, :released(reservation.id))
   @pool.release(reservation)
   @threads[slot].records -= 1
   @mark_if_ready(slot)
@@ -166,6 +181,7 @@ pub fn Dispatcher.set_level(edit self, thread: Thread, level: Level) -> Level fa
 
   slot = @live_slot(thread)
   before = @threads[slot].context.set_level(level)
+  @log(slot, :level_set(level))
   @mark_if_ready(slot)
   before
 }
@@ -176,6 +192,7 @@ pub fn Dispatcher.enter(edit self, thread: Thread, region: Region) fails Refusal
 
   slot = @live_slot(thread)
   @threads[slot].context.enter(region)
+  @log(slot, :entered(region))
 }
 
 pub fn Dispatcher.leave(edit self, thread: Thread, region: Region) fails Refusal {
@@ -183,6 +200,7 @@ pub fn Dispatcher.leave(edit self, thread: Thread, region: Region) fails Refusal
 
   slot = @live_slot(thread)
   @threads[slot].context.leave(region)
+  @log(slot, :left(region))
   @mark_if_ready(slot)
 }
 
@@ -204,6 +222,7 @@ pub fn Dispatcher.wait(
   id = @last_wait_id + 1
   @threads[slot].context.begin_wait(id, deadline, is_interruptible)
   @last_wait_id = id
+  @log(slot, :wait_began(deadline, is_interruptible))
 
   // This comes first, so that a wait of no length still lets in what's already queued.
   @interrupt_if_invited(slot)
@@ -257,6 +276,7 @@ fn Dispatcher.settle(edit self, slot: u32, depth: Depth, outcome: Outcome) {
 
   @threads[slot].context.settle(depth, outcome)
   @deadlines.remove(deadline_key(slot, depth))
+  @log_at(slot, depth, :wait_settled(outcome))
   @mark_if_ready(slot)
 }
 
@@ -286,9 +306,10 @@ pub fn Dispatcher.poll(edit self, thread: Thread) -> Step<P> fails Refusal {
     :start(level) => :run(@start(slot, level))
     :wake(outcome) => {
       @threads[slot].context.end_wait()
+      @log(slot, :woke(outcome))
       :wake(outcome)
     }
-    :discard(level) => :discard(@dequeue(slot, level))
+    :discard(level) => :discard(@discard(slot, level))
     :retire => {
       @retire(slot)
       :gone
@@ -305,6 +326,8 @@ pub fn Dispatcher.finish(edit self, thread: Thread, id: ProcedureId) fails Refus
 
   slot = @live_slot(thread)
   @threads[slot].context.finish(id)
+  @log(slot, :finished(id))
+  if @threads[slot].context.sleep() is some(wait) { @log(slot, :wait_resumed(wait.deadline)) }
   @mark_if_ready(slot)
 }
 
@@ -312,7 +335,15 @@ fn Dispatcher.start(edit self, slot: u32, level: Privilege) -> Delivery<P> {
   proved require slot < @threads.size and @threads[slot].context.can_start(level)
 
   delivery = @dequeue(slot, level)
+  if @threads[slot].context.sleep() is not none { @log(slot, :borrowed) }
+  @log(slot, :started(delivery.id, level, delivery.delay))
   @threads[slot].context.start(delivery.id, level)
+  delivery
+}
+
+fn Dispatcher.discard(edit self, slot: u32, level: Privilege) -> Delivery<P> {
+  delivery = @dequeue(slot, level)
+  @log(slot, :discarded(delivery.id, level, delivery.delay))
   delivery
 }
 
@@ -322,6 +353,7 @@ fn Dispatcher.dequeue(edit self, slot: u32, level: Privilege) -> Delivery<P> {
 }
 
 fn Dispatcher.retire(edit self, slot: u32) {
+  @log(slot, :gone)
   @threads[slot] = ThreadState { id: no_thread }
   @vacant.add(slot)
 }
@@ -329,6 +361,15 @@ fn Dispatcher.retire(edit self, slot: u32) {
 // Every change that can make something due has to end with this.
 fn Dispatcher.mark_if_ready(edit self, slot: u32) {
   if @threads[slot].due() is not none { @ready.add(slot) }
+}
+
+inline fn Dispatcher.log(edit self, slot: u32, kind: EventKind) {
+  @log_at(slot, @threads[slot].context.depth, kind)
+}
+
+inline fn Dispatcher.log_at(edit self, slot: u32, depth: Depth, kind: EventKind) {
+  if not @trace.is_on() { return }
+  @trace.record(Event { time: @now, thread_id: @threads[slot].id, depth, kind })
 }
 
 fn Dispatcher.live_slot(self, thread: Thread) -> u32 fails Refusal {

@@ -24,8 +24,19 @@ pub data Frame {
   wait: WaitState? = none,
 }
 
-fn Frame.admits(self, level: Privilege) -> Bool {
-  level.is_above(@level) and @guarded_regions == 0 and (@critical_regions == 0 or level == :kernel)
+// Why a procedure can't start yet.
+pub table Hold    | reason: Str {
+  level           | "by the thread's level"
+  guarded_region  | "by a guarded region"
+  critical_region | "by a critical region"
+  needs_wait      | "for an interruptible wait"
+}
+
+fn Frame.hold(self, level: Privilege) -> Hold? {
+  if not level.is_above(@level) { return :level }
+  if @guarded_regions != 0 { return :guarded_region }
+  if @critical_regions != 0 and level != :kernel { return :critical_region }
+  none
 }
 
 fn Frame.is_protected(self) -> Bool {
@@ -74,10 +85,15 @@ pub fn Context.new() -> Context { Context { frames: [Frame {}; 4], depth: 0 } }
 
 pub fn Context.top(self) -> read Frame { @frames[@depth] }
 
+pub fn Context.hold(self, level: Privilege) -> Hold? {
+  if @top().hold(level) is some(hold) { return hold }
+  if level == :user and @outcome() != :interrupted { :needs_wait } else { none }
+}
+
 pub fn Context.can_start(self, level: Privilege) -> Bool {
   claim result == may_interrupt(level, @top())
 
-  @top().admits(level) and (level != :user or @outcome() == :interrupted)
+  @hold(level) is none
 }
 
 pub fn Context.start(edit self, procedure: ProcedureId, level: Privilege) {
@@ -121,10 +137,13 @@ pub fn Context.unsettled_wait(self, depth: Depth) -> read WaitState? {
   if @frames[depth].wait is some(wait) and wait.outcome is none { wait } else { none }
 }
 
+// The wait that the innermost code is asleep in.
+pub fn Context.sleep(self) -> read WaitState? { @unsettled_wait(@depth) }
+
 // Whether a user procedure would interrupt the wait of the thread's own code. It does so even while
 // the thread is borrowed, and then starts once the thread is given back.
 pub fn Context.invites_user(self) -> Bool {
-  @unsettled_wait(0) is some(wait) and wait.is_interruptible and @frames[0].admits(:user)
+  @unsettled_wait(0) is some(wait) and wait.is_interruptible and @frames[0].hold(:user) is none
 }
 
 pub fn Context.settle(edit self, depth: Depth, outcome: Outcome) {

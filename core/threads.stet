@@ -1,6 +1,6 @@
 // All that's kept for one thread, and the rule for what it does next.
 
-import ./context { Context, Outcome }
+import ./context { Context, Hold, Outcome }
 import ./levels { Privilege, highest_first }
 import ./records { Queue }
 
@@ -15,6 +15,11 @@ pub data ThreadState {
 }
 
 pub fn ThreadState.queue(self, level: Privilege) -> edit Queue { @queues[Int(level) - 1] }
+
+// Nothing holds off a discard.
+pub fn ThreadState.hold(self, level: Privilege) -> Hold? {
+  if @has_exited { none } else { @context.hold(level) }
+}
 
 pub type Due = start(Privilege) | wake(Outcome) | discard(Privilege) | retire
 

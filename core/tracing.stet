@@ -1,0 +1,100 @@
+// A log of the latest events, in a ring that's allocated once.
+
+import ./context { Depth, Hold, Outcome, ProcedureId }
+import ./levels { Level, Privilege, Region }
+import ./ticks { Ticks }
+
+// `depth` counts the procedures in progress in the thread, apart from one that's starting or
+// finishing. For `wait_settled`, it's the depth at which that wait began.
+pub data Event { time: Ticks, thread_id: Int, depth: Depth, kind: EventKind }
+
+pub type EventKind =
+  | spawned
+  | reserved(ProcedureId, Privilege)
+  | released(ProcedureId)
+  | queued(ProcedureId, Privilege, Hold?)
+  | started(ProcedureId, Privilege, Ticks)  // With its time in the queue.
+  | finished(ProcedureId)
+  | discarded(ProcedureId, Privilege, Ticks)  // With its time in the queue.
+  | level_set(Level)
+  | entered(Region)
+  | left(Region)
+  | wait_began(Ticks?, Bool)  // With its deadline, and whether it's interruptible.
+  | borrowed
+  | wait_resumed(Ticks?)  // With its deadline.
+  | wait_settled(Outcome)
+  | woke(Outcome)
+  | exited
+  | gone
+
+// `next` is the place to write, which holds the oldest event once the ring is full.
+pub type Trace { ring: List<Event>, next: Size = 0, recorded: Int = 0 }
+
+pub fn Trace.new(capacity: u32) -> Trace {
+  Trace { ring: List.filled(capacity, Event { time: 0, thread_id: 0, depth: 0, kind: :spawned }) }
+}
+
+pub fn Trace.is_on(self) -> Bool { @ring.size > 0 }
+
+pub fn Trace.record(edit self, event: Event) {
+  require @is_on()
+
+  @ring[@next] = event
+  @next = if @next + 1 < @ring.size { @next + 1 } else { 0 }
+  @recorded += 1
+}
+
+// How many events have been overwritten by later ones.
+pub fn Trace.lost(self) -> Int { max(@recorded - @ring.size, 0) }
+
+// The events that are still kept, oldest first.
+pub fn Trace.events(self) -> List<Event> {
+  if @recorded < @ring.size { @ring[..@next] } else { @ring[@next..] + @ring[..@next] }
+}
+
+// Has a line for each event, which is indented by its depth.
+Trace is Shown {
+  fn text(self) -> Text {
+    var lines = @events().map(event => "{event}")
+    if @lost() > 0 {
+      lines.insert(0, "({@lost().with_noun("earlier event", "earlier events")} lost)")
+    }
+
+    lines.join("\n")
+  }
+}
+
+Event is Shown {
+  fn text(self) -> Text {
+    time = "{@time}".pad_start(4)
+    "{time} thread {@thread_id}  {"| ".repeat(@depth)}{describe(@kind)}"
+  }
+}
+
+fn describe(kind: EventKind) -> Text {
+  match kind {
+    :spawned => "spawn"
+    :reserved(id, level) => "reserve {level} #{Int(id)}"
+    :released(id) => "release #{Int(id)}"
+    :queued(id, level, none) => "queue {level} #{Int(id)}"
+    :queued(id, level, some(hold)) => "queue {level} #{Int(id)}, held {hold.reason}"
+    :started(id, level, delay) => "start {level} #{Int(id)}, delayed {delay}"
+    :finished(id) => "finish #{Int(id)}"
+    :discarded(id, level, delay) => "discard {level} #{Int(id)}, delayed {delay}"
+    :level_set(level) => "set level to {level}"
+    :entered(region) => "enter {region} region"
+    :left(region) => "leave {region} region"
+    :wait_began(deadline, false) => "wait {until(deadline)}"
+    :wait_began(deadline, true) => "wait {until(deadline)}, interruptible"
+    :borrowed => "borrowed from its wait"
+    :wait_resumed(deadline) => "return to wait {until(deadline)}"
+    :wait_settled(outcome) => "wait settled: {outcome}"
+    :woke(outcome) => "wake: {outcome}"
+    :exited => "exit"
+    :gone => "gone"
+  }
+}
+
+fn until(deadline: Ticks?) -> Text {
+  if deadline is some(time) { "until {time}" } else { "with no deadline" }
+}
