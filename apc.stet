@@ -16,9 +16,8 @@ import ./core/threads { ThreadState }
 import ./core/ticks
 import ./core/tracing
 
-pub type Depth = context.Depth
-
 pub type Delivery<P: Owned> = records.Delivery<P>
+pub type Depth = context.Depth
 pub type Event = tracing.Event
 pub type EventKind = tracing.EventKind
 pub type Hold = context.Hold

@@ -16,9 +16,11 @@ pub data ThreadState {
 
 pub fn ThreadState.queue(self, level: Privilege) -> edit Queue { @queues[Int(level) - 1] }
 
-// Nothing holds off a discard.
+// What would hold off a procedure that was queued now. Nothing holds off a discard, and a user
+// procedure that's invited interrupts the wait by itself.
 pub fn ThreadState.hold(self, level: Privilege) -> Hold? {
-  if @has_exited { none } else { @context.hold(level) }
+  hold = @context.hold(level)
+  if @has_exited or (hold == :needs_wait and @context.invites_user()) { none } else { hold }
 }
 
 pub type Due = start(Privilege) | wake(Outcome) | discard(Privilege) | retire

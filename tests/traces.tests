@@ -100,6 +100,15 @@ test "a trace shows which of two nested waits was settled" {
   expect kernel.trace.events().map(event => event.depth) == [0, 1]
 }
 
+test "a user procedure that interrupts a wait isn't traced as held" {
+  var kernel = Dispatcher<Text>.new(max_threads: 1, max_records: 1, max_events: 2)
+  thread = kernel.spawn()
+  _ = kernel.wait(thread, is_interruptible: true)
+  send(edit kernel, thread, :user, "welcome")
+  kinds = kernel.trace.events().map(event => event.kind)
+  expect kinds == [:queued(1, :user, none), :wait_settled(:interrupted)]
+}
+
 test "a full trace keeps the latest events, and says how many it lost" {
   count = each(0..=7)
   var kernel = Dispatcher<Text>.new(max_threads: 7, max_records: 0, max_events: 3)
