@@ -1,0 +1,109 @@
+// Runs the dispatcher at full size, checks all that it delivers, and prints how long that took.
+
+import apc { Dispatcher, Level, Privilege, Thread }
+import random
+
+const thread_count = 100_000
+const procedure_count = 3_000_000
+
+fn main() {
+  time("procedures that borrow one sleeping thread", procedure_count, borrow_one_thread)
+  time("procedures queued at once over many threads", procedure_count, deliver_backlog)
+  time("procedures discarded from one thread", procedure_count, discard_backlog)
+  time("timeouts among many sleeping threads", 10 * thread_count, time_out_waits)
+}
+
+// The time includes making the dispatcher.
+fn time<E>(title: Str, count: u32, load: fn(u32) fails E) {
+  start = Clock.monotonic()
+  load(count)
+  nanoseconds = (Clock.monotonic() - start).micros() * 1000 / Int(count)
+  Console.print("{Int(count).with_commas()} {title}: {nanoseconds} ns each")
+}
+
+fn borrow_one_thread(count: u32) {
+  var kernel = Dispatcher<Int>.new(max_threads: 1, max_records: 1)
+  thread = kernel.spawn()
+  _ = kernel.wait(thread, deadline: 1)
+  for number in 0..count {
+    send(edit kernel, thread, :kernel, number)
+    :run(call) = kernel.poll(thread) else panic("a procedure didn't start")
+    verify(call.procedure == number, "the wrong procedure ran")
+    kernel.finish(thread, call.id)
+  }
+
+  verify(kernel.next_deadline() == 1, "the deadline moved")
+}
+
+// Each procedure is its number within its own queue.
+fn deliver_backlog(count: u32) {
+  var kernel = Dispatcher<Int>.new(thread_count, max_records: count), rng = random.new(1)
+  threads = List.filled_by(thread_count, _ => kernel.spawn())
+  for thread in threads { _ = kernel.wait(thread, is_interruptible: true) }
+
+  var sent = List.filled(thread_count, [0; 4]), received = List.filled(thread_count, [0; 4])
+  for _ in 0..count {
+    index = rng.below(thread_count)
+    level = 1 + rng.below(3)
+    send(edit kernel, threads[index], Level.all[level], sent[index][level])
+    sent[index][level] += 1
+  }
+
+  while kernel.next_ready() is some(thread) {
+    :run(call) = kernel.poll(thread) else continue
+    edit expected = received[thread.id - 1][Int(call.level)]
+    verify(call.procedure == expected, "a procedure ran out of order")
+    expected += 1
+    kernel.finish(thread, call.id)
+  }
+
+  verify(received == sent and kernel.free_records() == count, "a procedure was lost")
+}
+
+fn discard_backlog(count: u32) {
+  var kernel = Dispatcher<Int>.new(max_threads: 1, max_records: count)
+  thread = kernel.spawn()
+  for number in 0..count { send(edit kernel, thread, :user, number) }
+  kernel.exit(thread)
+  for number in 0..count {
+    verify(kernel.poll(thread) is :discard(call) and call.procedure == number, "a notice was lost")
+  }
+
+  verify(kernel.poll(thread) is :gone, "the thread outlived its records")
+}
+
+// Each thread goes back to sleep as soon as it wakes, so the heap of deadlines stays full.
+fn time_out_waits(count: u32) {
+  var kernel = Dispatcher<Int>.new(thread_count, max_records: 0), rng = random.new(2)
+  var deadlines = List.filled(thread_count, 0)
+  for _ in 0..thread_count {
+    thread = kernel.spawn()
+    _ = kernel.wait(thread, deadline: 0)
+  }
+
+  var woken = 0
+  while woken < count {
+    thread = kernel.next_ready() else {
+      kernel.advance_to(kernel.next_deadline() else panic("the deadlines were lost"))
+      continue
+    }
+
+    edit deadline = deadlines[thread.id - 1]
+    verify(
+      kernel.poll(thread) is :wake(:timed_out) and kernel.now == deadline,
+      "a wait ended off time",
+    )
+    deadline += 1 + rng.below(1_000_000)
+    _ = kernel.wait(thread, deadline)
+    woken += 1
+  }
+}
+
+fn send(edit kernel: Dispatcher<Int>, thread: Thread, level: Privilege, procedure: Int) {
+  reservation = kernel.reserve(thread, level)
+  kernel.queue(reservation, procedure)
+}
+
+fn verify(holds: Bool, problem: Str) {
+  if not holds { panic("{problem}") }
+}
