@@ -72,6 +72,17 @@ pub unique type Dispatcher<P: Owned> {
   pub readonly now: Ticks = 0,
   pub readonly trace: Trace,
 }
+  claim every pub method {
+    if fails { identical(self, old self) }
+  }
+
+  // No call moves a deadline, changes an outcome or drops a wait that's still going on. `spawn`
+  // is left out because it isn't proved that the slots in `vacant` have no thread.
+  claim every pub method except [spawn] {
+    @threads.size == old @threads.size and every slot, state in old @threads {
+      if not state.has_exited { context.keeps_waits(state.context, @threads[slot].context) }
+    }
+  }
 
 // The id in a vacant slot.
 const no_thread = 0
@@ -298,6 +309,21 @@ pub fn Dispatcher.next_ready(edit self) -> Thread? {
 // Takes the thread's next step. Before resuming a thread's code, poll until there's `:nothing`.
 pub fn Dispatcher.poll(edit self, thread: Thread) -> Step<P> fails Refusal {
   claim never allocates
+
+  // A procedure that's handed out to run may interrupt everything that's in progress in the thread,
+  // and is then on top of it.
+  claim if succeeds and result is :run(call) {
+    before = (old @threads)[thread.slot].context
+    after = @threads[thread.slot].context
+    after.depth == before.depth + 1
+      and after.top().procedure == call.id
+      and every i in 0..=before.depth { context.may_interrupt(after.top().level, before.frames[i]) }
+  }
+
+  // Only a live thread runs procedures, and only one that has exited discards them.
+  claim if succeeds and result is :run(_) | :discard(_) {
+    (result is :discard(_)) == (old @threads)[thread.slot].has_exited
+  }
 
   slot = @slot_of(thread)
   due = @threads[slot].due() else return :nothing
