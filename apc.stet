@@ -84,6 +84,15 @@ pub unique type Dispatcher<P: Owned> {
     }
   }
 
+  // A procedure counts as in progress, at its own privilege, until it's finished.
+  claim every pub method except [spawn, finish] {
+    every slot, state in old @threads {
+      if not state.has_exited {
+        context.keeps_procedures(state.context, @threads[slot].context)
+      }
+    }
+  }
+
 // The id in a vacant slot.
 const no_thread = 0
 
@@ -310,6 +319,15 @@ pub fn Dispatcher.next_ready(edit self) -> Thread? {
 pub fn Dispatcher.poll(edit self, thread: Thread) -> Step<P> fails Refusal {
   claim never allocates
 
+  claim fails == ((old @threads).get(thread.slot)?.id != thread.id)
+
+  // If any queued procedure may start, one does.
+  claim if succeeds {
+    every level: Privilege {
+      if (old @threads)[thread.slot].can_deliver(level) { result is :run(_) }
+    }
+  }
+
   // A procedure that's handed out to run may interrupt everything that's in progress in the thread,
   // and is then on top of it.
   claim if succeeds and result is :run(call) {
@@ -348,6 +366,15 @@ pub fn Dispatcher.poll(edit self, thread: Thread) -> Step<P> fails Refusal {
 // Reports that a procedure has returned, so the thread goes back to what it interrupted.
 pub fn Dispatcher.finish(edit self, thread: Thread, id: ProcedureId) fails Refusal {
   claim never allocates
+
+  // It takes off just the procedure that was named.
+  claim if succeeds {
+    before = (old @threads)[thread.slot].context
+    after = @threads[thread.slot].context
+    before.top().procedure == id
+      and after.depth == before.depth - 1
+      and after.frames == before.frames
+  }
 
   slot = @live_slot(thread)
   @threads[slot].context.finish(id)

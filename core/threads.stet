@@ -60,6 +60,6 @@ fn ThreadState.cleanup_due(self) -> Due? {
   if @records == 0 { :retire } else { none }
 }
 
-spec fn ThreadState.can_deliver(self, level: Privilege) -> Bool {
+pub spec fn ThreadState.can_deliver(self, level: Privilege) -> Bool {
   not @has_exited and not @queue(level).is_empty() and @context.can_start(level)
 }
