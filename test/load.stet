@@ -11,6 +11,7 @@ fn main() {
   time("procedures queued at once over many threads", procedure_count, deliver_backlog)
   time("procedures discarded from one thread", procedure_count, discard_backlog)
   time("timeouts among many sleeping threads", 10 * thread_count, time_out_waits)
+  time("signals among many sleeping threads", 10 * thread_count, signal_waits)
 }
 
 // The time includes making the dispatcher.
@@ -97,6 +98,23 @@ fn time_out_waits(count: u32) {
     _ = kernel.wait(thread, deadline)
     woken += 1
   }
+}
+
+// Each signal takes a deadline out of the middle of the heap, which mustn't fill up with old ones.
+fn signal_waits(count: u32) {
+  var kernel = Dispatcher<Int>.new(thread_count, max_records: 0), rng = random.new(3)
+  threads = List.filled_by(thread_count, _ => kernel.spawn())
+  for thread in threads { _ = kernel.set_level(thread, :service) }
+
+  var waits = threads.map(thread => kernel.wait(thread, deadline: 1 + rng.below(1_000_000)))
+  for _ in 0..count {
+    index = rng.below(thread_count)
+    verify(kernel.signal(waits[index]), "a signal was refused")
+    verify(kernel.poll(threads[index]) is :wake(:signaled), "a signal was lost")
+    waits[index] = kernel.wait(threads[index], deadline: 1 + rng.below(1_000_000))
+  }
+
+  verify(threads.all(thread => kernel.status(thread).level == :service), "a wait changed a level")
 }
 
 fn send(edit kernel: Dispatcher<Int>, thread: Thread, level: Privilege, procedure: Int) {
