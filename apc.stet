@@ -72,6 +72,8 @@ pub unique type Dispatcher<P: Owned> {
   pub readonly now: Ticks = 0,
   pub readonly trace: Trace,
 }
+  claim @vacant.limit() == @threads.size and @ready.limit() == @threads.size
+
   claim every pub method {
     if fails { identical(self, old self) }
   }
