@@ -6,6 +6,8 @@
 
 pub module
 
+part proofs/invariants
+
 import ./core/context
 import ./core/deadlines { Deadlines }
 import ./core/levels
@@ -15,6 +17,8 @@ import ./core/slot_queue { SlotQueue }
 import ./core/threads { ThreadState }
 import ./core/ticks
 import ./core/tracing
+
+pub type Queued<P> = records.Queued<P>
 
 pub type Delivery<P: Owned> = records.Delivery<P>
 pub type Depth = context.Depth
@@ -33,6 +37,7 @@ pub type Trace = tracing.Trace
 
 // Names a thread of one dispatcher. Ids count up from 1 and aren't reused.
 pub type Thread { slot: u32, pub readonly id: Int }
+  claim @id != no_thread
 
 Thread is Equal
 
@@ -73,25 +78,45 @@ pub unique type Dispatcher<P: Owned> {
   pub readonly trace: Trace,
 }
   claim @vacant.limit() == @threads.size and @ready.limit() == @threads.size
+  claim @last_thread_id >= no_thread and slots_agree(@threads, @vacant, @last_thread_id)
+  claim pool_agrees(@threads, @pool)
 
   claim every pub method {
     if fails { identical(self, old self) }
   }
 
-  // No call moves a deadline, changes an outcome or drops a wait that's still going on. `spawn`
-  // is left out because it isn't proved that the slots in `vacant` have no thread.
-  claim every pub method except [spawn] {
+  // No call moves a deadline, changes an outcome or drops a wait that's still going on.
+  claim every pub method {
     @threads.size == old @threads.size and every slot, state in old @threads {
       if not state.has_exited { context.keeps_waits(state.context, @threads[slot].context) }
     }
   }
 
   // A procedure counts as in progress, at its own privilege, until it's finished.
-  claim every pub method except [spawn, finish] {
+  claim every pub method except [finish] {
     every slot, state in old @threads {
       if not state.has_exited {
         context.keeps_procedures(state.context, @threads[slot].context)
       }
+    }
+  }
+
+  // Only `queue` adds a procedure, and only `poll` takes one out.
+  claim every pub method except [queue, poll] {
+    every other: Thread {
+      every level: Privilege {
+        identical(@pending(other, level), (old self).pending(other, level))
+      }
+    }
+  }
+
+  // A reservation stays good, for the same thread and level, until it's used.
+  claim every pub method except [queue, release] { keeps_reservations(old self, self, none) }
+
+  // A thread keeps its slot until `poll` says that it's gone.
+  claim every pub method except [poll] {
+    every other: Thread {
+      if (old self).has(other) { @has(other) }
     }
   }
 
@@ -104,6 +129,9 @@ const waits_per_thread = 4
 // Allocates room for that many threads and records at once, and for a trace of the latest
 // `max_events`. After that, only reading the trace allocates.
 pub fn Dispatcher.new(max_threads: u32, max_records: u32, max_events: u32 = 0) -> Dispatcher<P> {
+  claim result.free_records() == max_records
+  claim every thread: Thread { not result.has(thread) }
+
   Dispatcher {
     threads: List.filled(max_threads, ThreadState { id: no_thread }),
     vacant: SlotQueue.full(max_threads),
@@ -119,6 +147,10 @@ pub fn Dispatcher.new(max_threads: u32, max_records: u32, max_events: u32 = 0) -
 // Adds a thread that's running at the normal level.
 pub fn Dispatcher.spawn(edit self) -> Thread fails Refusal {
   claim never allocates
+
+  // It takes a vacant slot whenever there is one, and never revives an old handle.
+  claim fails == every state in old @threads { state.id != no_thread }
+  claim if succeeds { @has(result) and result.id > old @last_thread_id }
 
   slot = @vacant.pop() else fail :out_of_threads
   @last_thread_id += 1
@@ -162,6 +194,13 @@ pub fn Dispatcher.reserve(edit self, thread: Thread, level: Privilege) -> Reserv
     fails Refusal {
   claim never allocates
 
+  claim succeeds == ((old self).is_live(thread) and (old self).free_records() > 0)
+  claim if succeeds {
+    @is_reserved_for(result, thread, level)
+      and Int(result.id) == Int(old @pool.last_id) + 1
+      and @free_records() == (old self).free_records() - 1
+  }
+
   slot = @live_slot(thread)
   reservation = @pool.reserve(Target { thread_slot: slot, level }) else fail :out_of_records
   @threads[slot].records += 1
@@ -173,6 +212,26 @@ pub fn Dispatcher.reserve(edit self, thread: Thread, level: Privilege) -> Reserv
 pub fn Dispatcher.queue(edit self, take reservation: Reservation, take procedure: P) {
   claim never allocates
 
+  // It uses up that reservation, and no other.
+  claim (old self).honors(reservation) and not @honors(reservation)
+  claim keeps_reservations(old self, self, reservation.id)
+  claim @free_records() == (old self).free_records()
+
+  // The procedure joins the end of the queue that it was reserved for, and no other queue changes.
+  claim every thread: Thread {
+    every level: Privilege {
+      before = (old self).pending(thread, level)
+      if (old self).is_reserved_for(reservation, thread, level) {
+        identical(
+          @pending(thread, level),
+          before + [Queued<P> { id: reservation.id, queued_at: @now, procedure }],
+        )
+      } else {
+        identical(@pending(thread, level), before)
+      }
+    }
+  }
+
   Target { thread_slot: slot, level } = @pool.target(reservation)
   @log(slot, :queued(reservation.id, level, @threads[slot].hold(level)))
   @pool.push(edit @threads[slot].queue(level), reservation, procedure, @now)
@@ -183,6 +242,10 @@ pub fn Dispatcher.queue(edit self, take reservation: Reservation, take procedure
 // Gives back the record of a request that turned out to need no procedure.
 pub fn Dispatcher.release(edit self, take reservation: Reservation) {
   claim never allocates
+
+  claim (old self).honors(reservation) and not @honors(reservation)
+  claim keeps_reservations(old self, self, reservation.id)
+  claim @free_records() == (old self).free_records() + 1
 
   slot = @pool.target(reservation).thread_slot
   @log(slot, :released(reservation.id))
@@ -321,12 +384,16 @@ pub fn Dispatcher.next_ready(edit self) -> Thread? {
 pub fn Dispatcher.poll(edit self, thread: Thread) -> Step<P> fails Refusal {
   claim never allocates
 
-  claim fails == ((old @threads).get(thread.slot)?.id != thread.id)
+  claim succeeds == (old self).has(thread)
 
-  // If any queued procedure may start, one does.
+  // If any queued procedure may start, one of the highest such level does.
   claim if succeeds {
     every level: Privilege {
-      if (old @threads)[thread.slot].can_deliver(level) { result is :run(_) }
+      if (old self).is_live(thread)
+          and (old self).pending(thread, level).size > 0
+          and context.may_interrupt(level, (old @threads)[thread.slot].context.top()) {
+        result is :run(call) and not level.is_above(call.level)
+      }
     }
   }
 
@@ -337,12 +404,50 @@ pub fn Dispatcher.poll(edit self, thread: Thread) -> Step<P> fails Refusal {
     after = @threads[thread.slot].context
     after.depth == before.depth + 1
       and after.top().procedure == call.id
+      and after.top().base_level == call.level
+      and after.top().level == call.level
       and every i in 0..=before.depth { context.may_interrupt(after.top().level, before.frames[i]) }
   }
 
   // Only a live thread runs procedures, and only one that has exited discards them.
   claim if succeeds and result is :run(_) | :discard(_) {
     (result is :discard(_)) == (old @threads)[thread.slot].has_exited
+  }
+
+  // What's handed out is the oldest procedure that was queued for this thread at that level.
+  claim if succeeds and result is :run(call) | :discard(call) {
+    (old self).pending(thread, call.level).first() is some(oldest)
+      and call.id == oldest.id
+      and call.delay == @now - oldest.queued_at
+      and identical(call.procedure, oldest.procedure)
+      and @free_records() == (old self).free_records() + 1
+  }
+
+  // That one leaves its queue, and no other does, even if the thread is now gone.
+  claim every other: Thread {
+    every level: Privilege {
+      before = (old self).pending(other, level)
+      if succeeds
+          and result is :run(call) | :discard(call)
+          and other == thread
+          and level == call.level {
+        before.size > 0 and identical(@pending(other, level), before[1..])
+      } else {
+        identical(@pending(other, level), before)
+      }
+    }
+  }
+
+  // A thread that has exited discards something for as long as it has anything queued.
+  claim if succeeds and not (old self).is_live(thread) {
+    every level: Privilege {
+      if (old self).pending(thread, level).size > 0 { result is :discard(_) }
+    }
+  }
+
+  claim every other: Thread {
+    @has(other)
+      == ((old self).has(other) and not (succeeds and result is :gone and other == thread))
   }
 
   slot = @slot_of(thread)
@@ -386,7 +491,7 @@ pub fn Dispatcher.finish(edit self, thread: Thread, id: ProcedureId) fails Refus
 }
 
 fn Dispatcher.start(edit self, slot: u32, level: Privilege) -> Delivery<P> {
-  proved require slot < @threads.size and @threads[slot].context.can_start(level)
+  proved require slot < @threads.size and @threads[slot].can_deliver(level)
 
   delivery = @dequeue(slot, level)
   if @threads[slot].context.sleep() is not none { @log(slot, :borrowed) }
@@ -396,17 +501,26 @@ fn Dispatcher.start(edit self, slot: u32, level: Privilege) -> Delivery<P> {
 }
 
 fn Dispatcher.discard(edit self, slot: u32, level: Privilege) -> Delivery<P> {
+  proved require slot < @threads.size and not @threads[slot].queue(level).is_empty()
+
   delivery = @dequeue(slot, level)
   @log(slot, :discarded(delivery.id, level, delivery.delay))
   delivery
 }
 
 fn Dispatcher.dequeue(edit self, slot: u32, level: Privilege) -> Delivery<P> {
+  proved require slot < @threads.size and not @threads[slot].queue(level).is_empty()
+
+  spec target = Target { thread_slot: slot, level }
+  prove @pool.is_queue_of(target, @threads[slot].queue(level))
+  prove @pool.first_target(@threads[slot].queue(level)) == target
   @threads[slot].records -= 1
   @pool.pop(edit @threads[slot].queue(level), @now)
 }
 
 fn Dispatcher.retire(edit self, slot: u32) {
+  proved require slot < @threads.size and @threads[slot].due() == :retire
+
   @log(slot, :gone)
   @threads[slot] = ThreadState { id: no_thread }
   @vacant.add(slot)
@@ -435,4 +549,50 @@ fn Dispatcher.live_slot(self, thread: Thread) -> u32 fails Refusal {
 fn Dispatcher.slot_of(self, thread: Thread) -> u32 fails Refusal {
   if @threads.get(thread.slot)?.id != thread.id { fail :no_such_thread }
   thread.slot
+}
+
+// The terms that the claims use
+
+// Whether this dispatcher has spawned the thread, and hasn't yet reported it as gone.
+pub spec fn Dispatcher.has(self, thread: Thread) -> Bool {
+  @threads.get(thread.slot)?.id == thread.id
+}
+
+pub spec fn Dispatcher.is_live(self, thread: Thread) -> Bool {
+  @has(thread) and not @threads[thread.slot].has_exited
+}
+
+// The thread's procedures of that level that are queued and haven't been handed out, oldest first.
+pub spec fn Dispatcher.pending(self, thread: Thread, level: Privilege) -> [Queued<P>] {
+  if @has(thread) { @pool.queued(Target { thread_slot: thread.slot, level }) } else { [] }
+}
+
+// Whether this dispatcher has set a record aside under that reservation, for any thread and level.
+pub spec fn Dispatcher.honors(self, reservation: Reservation) -> Bool {
+  @pool.reserved_for(reservation) is not none
+}
+
+pub spec fn Dispatcher.is_reserved_for(
+  self,
+  reservation: Reservation,
+  thread: Thread,
+  level: Privilege,
+) -> Bool {
+  @has(thread) and @pool.reserved_for(reservation) == Target { thread_slot: thread.slot, level }
+}
+
+spec fn keeps_reservations<P: Owned>(
+  before: Dispatcher<P>,
+  after: Dispatcher<P>,
+  used: ProcedureId?,
+) -> Bool {
+  every reservation: Reservation {
+    every thread: Thread {
+      every level: Privilege {
+        if reservation.id != used and before.is_reserved_for(reservation, thread, level) {
+          after.is_reserved_for(reservation, thread, level)
+        }
+      }
+    }
+  }
 }

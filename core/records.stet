@@ -7,12 +7,16 @@ import ./ticks { Ticks }
 
 // The right to queue one procedure. It can't be copied, so a request can't be completed twice.
 pub unique type Reservation { slot: u32, pub readonly id: ProcedureId }
+  claim @id != no_id
 
 // Where a record's procedure is to run.
 pub data Target { thread_slot: u32, level: Privilege }
 
 // A procedure that has left its queue, after `delay` ticks there.
 pub data Delivery<P: Owned> { id: ProcedureId, level: Privilege, delay: Ticks, procedure: P }
+
+// A procedure that's in a queue, as the claims see it.
+pub spec data Queued<P: Owned> { id: ProcedureId, queued_at: Ticks, procedure: P }
 
 // A record is free if it has no id, reserved if it has just an id, and queued if it has a procedure
 // too. `next` links it into the free list or its queue.
@@ -37,14 +41,46 @@ pub type Pool<P: Owned> {
   records: List<Record<P>>,
   first_free: u32?,
   pub readonly free_count: u32,
-  last_id: ProcedureId = no_id,
+  pub readonly last_id: ProcedureId = no_id,
+
+  // What the links stand for: the slots in the free list, and a line for every possible target.
+  free_slots: ProofOnly<List<Int>>,
+  lines: ProofOnly<List<Line<P>>>,
 }
+  claim @records.size <= u32.max_value() and Int(@last_id) >= 0
+
+  // No id is ahead of the counter, and a reserved record links to nothing.
+  claim every record in @records {
+    Int(record.id) <= Int(@last_id)
+      and (record.id == no_id or record.procedure is not none or record.next is none)
+  }
+
+  // The free list has all of the free records, and no others.
+  claim is_chain(@records, @free_slots) and @first_free == @free_slots.first()
+  claim every slot in @free_slots {
+    @records[slot].id == no_id and @records[slot].procedure is none
+  }
+  claim @free_count == @free_slots.size
+    and @free_count == @records.count(record => record.id == no_id)
+
+  // Each target's records are linked in order, and hold what was queued.
+  claim @lines.size == line_count
+  claim every target: Target { is_line(@records, target, @line(target)) }
 
 pub fn Pool.new(capacity: u32) -> Pool<P> {
+  claim result.free_count == capacity
+  claim every target: Target {
+    result.queued(target).size == 0 and result.is_queue_of(target, Queue.new())
+  }
+
+  claim every slot: u32 { result.records_of(slot) == 0 }
+
   Pool {
     records: List.filled_by(capacity, slot => Record<P> { next: link_to(slot + 1, capacity) }),
     first_free: link_to(0, capacity),
     free_count: capacity,
+    free_slots: proof_only(range_list(0, capacity)),
+    lines: proof_only(range_list(0, line_count).map(_ => Line<P> {})),
   }
 }
 
@@ -53,9 +89,28 @@ fn link_to(slot: Int, capacity: u32) -> u32? {
 }
 
 pub fn Pool.reserve(edit self, target: Target) -> Reservation? {
+  claim (result is none) == (old @free_count == 0)
+  claim if result is some(reservation) {
+    @reserved_for(reservation) == target
+      and reservation.id == @last_id
+      and Int(@last_id) == Int(old @last_id) + 1
+      and @free_count == old @free_count - 1
+  } else {
+    identical(self, old self)
+  }
+
+  claim every slot: u32 {
+    @records_of(slot)
+      == (old self).records_of(slot) + Int(result is not none and slot == target.thread_slot)
+  }
+
+  claim keeps_queues(old self, self, none)
+  claim keeps_reservations(old self, self, none)
+
   slot = try @first_free
   @free_count -= 1
   @last_id += 1
+  @free_slots = proof_only(@free_slots[1..])
 
   edit record = @records[slot]
   @first_free = record.next.take()
@@ -67,6 +122,8 @@ pub fn Pool.reserve(edit self, target: Target) -> Reservation? {
 // Panics unless the record is still reserved under that id, which keeps a reservation from another
 // pool from corrupting the links.
 pub fn Pool.target(self, reservation: Reservation) -> Target {
+  claim @reserved_for(reservation) == result and @records_of(result.thread_slot) > 0
+
   if @records.get(reservation.slot) is some(record)
       and record.id == reservation.id
       and record.procedure is none {
@@ -76,10 +133,21 @@ pub fn Pool.target(self, reservation: Reservation) -> Target {
   panic("the reservation is from another dispatcher")
 }
 
-// The caller has passed the reservation to `target`.
-pub fn Pool.release(edit self, take reservation: Reservation) { @free(reservation.slot) }
+pub fn Pool.release(edit self, take reservation: Reservation) {
+  proved require @reserved_for(reservation) is not none
+  claim @free_count == old @free_count + 1 and @last_id == old @last_id
+  claim every slot: u32 {
+    @records_of(slot)
+      == (old self).records_of(slot)
+        - Int(slot == (old self).reserved_for(reservation)?.thread_slot)
+  }
 
-// The caller has chosen the queue by the reservation's `target`.
+  claim keeps_queues(old self, self, none)
+  claim keeps_reservations(old self, self, reservation.id)
+
+  @free(reservation.slot)
+}
+
 pub fn Pool.push(
   edit self,
   edit queue: Queue,
@@ -87,7 +155,26 @@ pub fn Pool.push(
   take procedure: P,
   now: Ticks,
 ) {
+  proved require @reserved_for(reservation) is some(target) and @is_queue_of(target, queue)
+  claim (old self).reserved_for(reservation) is some(target)
+    and @is_queue_of(target, queue)
+    and identical(
+      @queued(target),
+      (old self).queued(target) + [Queued<P> { id: reservation.id, queued_at: now, procedure }],
+    )
+    and keeps_queues(old self, self, target)
+  claim @free_count == old @free_count and @last_id == old @last_id
+  claim every slot: u32 { @records_of(slot) == (old self).records_of(slot) }
+  claim keeps_reservations(old self, self, reservation.id)
+
   slot = reservation.slot
+  spec target = @records[slot].target
+  spec line = Line<P> {
+    slots: @line(target).slots + [Int(slot)],
+    queued: @queued(target) + [Queued<P> { id: reservation.id, queued_at: now, procedure }],
+  }
+
+  @lines = proof_only(@lines.with_item_at(line_index(target), line))
   @records[slot].procedure = procedure
   @records[slot].queued_at = now
 
@@ -97,9 +184,29 @@ pub fn Pool.push(
 
 // Takes the oldest procedure out of the queue, and frees its record.
 pub fn Pool.pop(edit self, edit queue: Queue, now: Ticks) -> Delivery<P> {
+  spec target = (old self).first_target(old queue)
+
+  proved require @is_queue_of(target, queue) and not queue.is_empty()
+  claim @is_queue_of(target, queue) and result.level == target.level
+  claim (old self).queued(target).first() is some(oldest)
+    and result.id == oldest.id
+    and result.delay == now - oldest.queued_at
+    and identical(result.procedure, oldest.procedure)
+    and identical(@queued(target), (old self).queued(target)[1..])
+  claim keeps_queues(old self, self, target)
+  claim @free_count == old @free_count + 1 and @last_id == old @last_id
+  claim every slot: u32 {
+    @records_of(slot) == (old self).records_of(slot) - Int(slot == target.thread_slot)
+  }
+
+  claim keeps_reservations(old self, self, none)
+
+  spec rest = Line<P> { slots: @line(target).slots[1..], queued: @queued(target)[1..] }
+  @lines = proof_only(@lines.with_item_at(line_index(target), rest))
+
   slot = queue.first else panic("only a queue that has a procedure is served")
   edit record = @records[slot]
-  queue.first = record.next
+  queue.first = record.next.take()
   delivery = Delivery {
     id: record.id,
     level: record.target.level,
@@ -113,8 +220,96 @@ pub fn Pool.pop(edit self, edit queue: Queue, now: Ticks) -> Delivery<P> {
 
 // The record that was freed last is reused first, since it's the likeliest to be in the cache.
 fn Pool.free(edit self, slot: u32) {
+  proved require @records.get(slot) is some(record)
+    and record.id != no_id
+    and record.procedure is none
+
   @records[slot].id = no_id
   @records[slot].next = @first_free
   @first_free = slot
   @free_count += 1
+  @free_slots = proof_only([Int(slot)] + @free_slots)
+}
+
+// The terms that the claims use
+
+// The records in one target's queue, and what they hold, oldest first.
+spec data Line<P: Owned> { slots: List<Int> = [], queued: List<Queued<P>> = [] }
+
+const line_count = 4 << 32
+
+spec fn line_index(target: Target) -> Int { 4 * target.thread_slot + Int(target.level) }
+
+// Each of the records links to the next, and the last links to nothing.
+spec fn is_chain<P: Owned>(records: [Record<P>], slots: [Int]) -> Bool {
+  (every i, slot in slots {
+    0 <= slot < records.size and records[slot].next == slots.get(i + 1)
+  })
+    and every j in 0..slots.size {
+      every i in 0..j { slots[i] != slots[j] }
+    }
+}
+
+spec fn is_line<P: Owned>(records: [Record<P>], target: Target, line: Line<P>) -> Bool {
+  is_chain(records, line.slots)
+    and line.slots.size == line.queued.size
+    and every i, slot in line.slots {
+      record = records[slot]
+      record.id != no_id
+        and record.target == target
+        and record.id == line.queued[i].id
+        and record.queued_at == line.queued[i].queued_at
+        and identical(record.procedure, some(line.queued[i].procedure))
+    }
+}
+
+spec fn Pool.line(self, target: Target) -> Line<P> { @lines[line_index(target)] }
+
+// The procedures that are queued for the target, oldest first.
+pub spec fn Pool.queued(self, target: Target) -> [Queued<P>] { @line(target).queued }
+
+// What the reservation's record is set aside for, unless this pool has no such record.
+pub spec fn Pool.reserved_for(self, reservation: Reservation) -> Target? {
+  record = try @records.get(reservation.slot)
+  if record.id == reservation.id and record.procedure is none { record.target } else { none }
+}
+
+// How many records are reserved or queued for the thread in that slot.
+pub spec fn Pool.records_of(self, thread_slot: Int) -> Int {
+  @records.count(record => record.id != no_id and record.target.thread_slot == thread_slot)
+}
+
+// Whether the queue has the two ends of the target's procedures.
+pub spec fn Pool.is_queue_of(self, target: Target, queue: Queue) -> Bool {
+  line = @line(target).slots
+  if line.size == 0 {
+    queue.first is none
+  } else {
+    queue.first == line[0] and queue.last == line[line.size - 1]
+  }
+}
+
+// The target of the procedure that's first in the queue.
+pub spec fn Pool.first_target(self, queue: Queue) -> Target {
+  @records.get(queue.first else 0)?.target else Target { thread_slot: 0, level: :user }
+}
+
+// Every queue is as it was, apart from the one that's `changed`.
+pub spec fn keeps_queues<P: Owned>(before: Pool<P>, after: Pool<P>, changed: Target?) -> Bool {
+  every target: Target {
+    if target != changed { identical(after.line(target), before.line(target)) }
+  }
+}
+
+// Every reservation is as it was, apart from the one that's `used`.
+pub spec fn keeps_reservations<P: Owned>(
+  before: Pool<P>,
+  after: Pool<P>,
+  used: ProcedureId?,
+) -> Bool {
+  every reservation: Reservation {
+    if reservation.id != used and before.reserved_for(reservation) is some(target) {
+      after.reserved_for(reservation) == target
+    }
+  }
 }
