@@ -78,6 +78,7 @@ pub unique type Dispatcher<P: Owned> {
   pub readonly trace: Trace,
 }
   claim @vacant.limit() == @threads.size and @ready.limit() == @threads.size
+  claim @deadlines.key_count() == @threads.size * waits_per_thread
   claim @last_thread_id >= no_thread and slots_agree(@threads, @vacant, @last_thread_id)
   claim pool_agrees(@threads, @pool)
 
@@ -357,6 +358,8 @@ fn Dispatcher.settle(edit self, slot: u32, depth: Depth, outcome: Outcome) {
   proved require if outcome == :interrupted {
     depth == 0 and slot < @threads.size and @threads[slot].context.invites_user()
   }
+
+  claim identical(@pool, old @pool)
 
   @threads[slot].context.settle(depth, outcome)
   @deadlines.remove(deadline_key(slot, depth))

@@ -11,58 +11,121 @@ fn Entry.is_before(self, other: Entry) -> Bool {
   (@deadline < other.deadline) | ((@deadline == other.deadline) & (@order < other.order))
 }
 
-// The heap is entries[..size], and positions[key] is where that key is in it.
-pub type Deadlines { entries: List<Entry>, positions: List<Int>, size: Size = 0, added: Int = 0 }
+// The heap is entries[..size], and positions[key] is where that key is in it. It's a type of its
+// own so that its methods can run while it has a hole, which the claims on Deadlines don't allow.
+type Tree { entries: List<Entry>, positions: List<Int>, size: Size = 0 }
+
+pub type Deadlines { tree: Tree, added: Int = 0 }
+  claim @tree.is_heap()
+
+  claim every method { @key_count() == (old self).key_count() }
 
 const absent = -1
 
 // The keys are the numbers below `key_count`.
 pub fn Deadlines.new(key_count: Size) -> Deadlines {
-  Deadlines { entries: List.filled(key_count, Entry {}), positions: List.filled(key_count, absent) }
+  claim result.key_count() == key_count
+  claim every key: Int { result.get(key) is none }
+
+  entries = List.filled(key_count, Entry {})
+  Deadlines { tree: Tree { entries, positions: List.filled(key_count, absent) } }
 }
 
 pub fn Deadlines.earliest(self) -> Ticks? {
-  if @size > 0 { @entries[0].deadline } else { none }
+  claim every key: Int {
+    if @get(key) is some(deadline) { result is some(first) and first <= deadline }
+  }
+
+  claim if result is some(first) { @get(@first_key()) == first }
+
+  prove every at in 0..@tree.size { @tree.entries[0].deadline <= @tree.entries[at].deadline } by {
+    root_is_earliest(@tree, at)
+  }
+
+  if @tree.size > 0 { @tree.entries[0].deadline } else { none }
 }
 
 pub fn Deadlines.add(edit self, key: Size, deadline: Ticks) {
-  require @positions[key] == absent
+  require @tree.positions[key] == absent
+  claim @get(key) == deadline
+  claim every other: Int { other == key or @get(other) == (old self).get(other) }
 
-  @size += 1
+  proof has_room(@tree, key)
+  @tree.size += 1
   @added += 1
-  @sift_up(@size - 1, Entry { deadline, order: @added, key })
+  @tree.sift_up(@tree.size - 1, Entry { deadline, order: @added, key })
 }
 
 // Does nothing if the key has no deadline.
 pub fn Deadlines.remove(edit self, key: Size) {
-  var hole = replace(edit @positions[key], absent)
+  proved require key < @key_count()
+  claim never panics
+  claim @get(key) is none
+  claim every other: Int { other == key or @get(other) == (old self).get(other) }
+
+  hole = replace(edit @tree.positions[key], absent)
   if hole == absent { return }
-  @size -= 1
-  if hole == @size { return }
+  @tree.size -= 1
+  if hole == @tree.size { return }
 
   // The last entry fills the hole. It usually belongs near the bottom, so it takes fewer
   // comparisons to move the hole all the way down first.
+  last = @tree.entries[@tree.size]
+  bottom = @tree.sink(hole, proof_only(last.key))
+  @tree.sift_up(bottom, last)
+}
+
+// Removes the earliest deadline and returns its key, if that deadline has been reached.
+pub fn Deadlines.pop_expired(edit self, now: Ticks) -> Size? {
+  claim if result is some(key) {
+    (old self).get(key) is some(deadline) and deadline <= now and @get(key) is none
+  } else {
+    every key: Int {
+      if @get(key) is some(deadline) { deadline > now }
+    }
+  }
+
+  claim every other: Int { result == other or @get(other) == (old self).get(other) }
+
+  if (try @earliest()) > now { return none }
+  key = @tree.entries[0].key
+  @remove(key)
+  key
+}
+
+// Moves the hole down to a leaf, and returns where that is. `loose` is the key that will fill it.
+fn Tree.sink(edit self, start: Size, loose: ProofOnly<Size>) -> Size {
+  proved require @is_heap_around(start, loose)
+  claim never panics
+  claim @is_heap_around(result, loose) and 2 * result + 1 >= @size
+  claim @keeps_others(old self, loose)
+
+  var hole = start
   while 2 * hole + 1 < @size {
+    invariant @is_heap_around(hole, loose) and @keeps_others(old self, loose)
+
     var child = 2 * hole + 1
     if child + 1 < @size { child += Int(@entries[child + 1].is_before(@entries[child])) }
     @place(hole, @entries[child])
     hole = child
   }
 
-  @sift_up(hole, @entries[@size])
+  hole
 }
 
-// Removes the earliest deadline and returns its key, if that deadline has been reached.
-pub fn Deadlines.pop_expired(edit self, now: Ticks) -> Size? {
-  if (try @earliest()) > now { return none }
-  key = @entries[0].key
-  @remove(key)
-  key
-}
+fn Tree.sift_up(edit self, start: Size, entry: Entry) {
+  proved require @is_heap_around(start, entry.key) and 2 * start + 1 >= @size
+  claim never panics
+  claim @is_heap() and @get(entry.key) == entry.deadline
+  claim @keeps_others(old self, entry.key)
 
-fn Deadlines.sift_up(edit self, start: Size, entry: Entry) {
   var hole = start
   while hole > 0 {
+    invariant @is_heap_around(hole, entry.key) and @keeps_others(old self, entry.key)
+    invariant every at in 1..@size {
+      if parent_of(at) == hole { entry.deadline <= @entries[at].deadline }
+    }
+
     parent = (hole - 1) / 2
     if not entry.is_before(@entries[parent]) { break }
     @place(hole, @entries[parent])
@@ -72,7 +135,74 @@ fn Deadlines.sift_up(edit self, start: Size, entry: Entry) {
   @place(hole, entry)
 }
 
-fn Deadlines.place(edit self, position: Size, entry: Entry) {
+fn Tree.place(edit self, position: Size, entry: Entry) {
   @entries[position] = entry
   @positions[entry.key] = position
+}
+
+// The terms that the claims use
+
+pub spec fn Deadlines.key_count(self) -> Int { @tree.positions.size }
+
+// The key's deadline, if it has one.
+pub spec fn Deadlines.get(self, key: Int) -> Ticks? { @tree.get(key) }
+
+pub spec fn Deadlines.first_key(self) -> Int { @tree.entries.first()?.key else absent }
+
+spec fn Tree.get(self, key: Int) -> Ticks? { @entries.get(try @positions.get(key))?.deadline }
+
+spec fn parent_of(at: Int) -> Int { (at - 1) / 2 }
+
+spec fn Tree.is_heap(self) -> Bool {
+  @is_indexed(absent, absent)
+    and every at in 1..@size { @entries[parent_of(at)].deadline <= @entries[at].deadline }
+}
+
+// It's a heap, but for a hole that the `loose` key is going to fill.
+spec fn Tree.is_heap_around(self, hole: Int, loose: Int) -> Bool {
+  0 <= hole < @size
+    and 0 <= loose < @positions.size
+    and @is_indexed(hole, loose)
+    and every at in 1..@size {
+      if parent_of(at) == hole {
+        hole == 0 or @entries[parent_of(hole)].deadline <= @entries[at].deadline
+      } else {
+        at == hole or @entries[parent_of(at)].deadline <= @entries[at].deadline
+      }
+    }
+}
+
+// The entries and the positions lead to each other, apart from one hole and one key.
+spec fn Tree.is_indexed(self, hole: Int, loose: Int) -> Bool {
+  @size <= @entries.size
+    and @entries.size == @positions.size
+    and (every at in 0..@size {
+      at == hole or (@entries[at].key != loose and @positions.get(@entries[at].key) == at)
+    })
+    and every key, at in @positions {
+      key == loose or at == absent or (0 <= at < @size and at != hole and @entries[at].key == key)
+    }
+}
+
+spec fn Tree.keeps_others(self, before: Tree, loose: Int) -> Bool {
+  @size == before.size
+    and @positions.size == before.positions.size
+    and every key in 0..@positions.size { key == loose or @get(key) == before.get(key) }
+}
+
+proof fn root_is_earliest(tree: Tree, at: Int) {
+  require tree.is_heap(), 0 <= at < tree.size
+  decreases at
+  claim tree.entries[0].deadline <= tree.entries[at].deadline
+
+  if at > 0 { root_is_earliest(tree, parent_of(at)) }
+}
+
+// No key is in the heap twice, so it has room for one that's absent.
+proof fn has_room(tree: Tree, key: Size) {
+  require tree.is_heap(), tree.positions.get(key) == absent
+  claim tree.size < tree.entries.size
+
+  keys = tree.entries[..tree.size].map(entry => Int(entry.key)) + [Int(key)]
+  pigeonhole_in_range(keys, each => each, 0, tree.entries.size)
 }

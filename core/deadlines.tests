@@ -25,7 +25,7 @@ test "the heap agrees with a list that's kept sorted" (seed: u32) {
       expect heap.pop_expired(now) is none
     }
 
-    expect heap.size == sorted.size
+    expect heap.tree.size == sorted.size
     expect heap.earliest() == sorted.first().map(((_, deadline)) => deadline)
   }
 }

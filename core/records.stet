@@ -135,6 +135,7 @@ pub fn Pool.target(self, reservation: Reservation) -> Target {
 
 pub fn Pool.release(edit self, take reservation: Reservation) {
   proved require @reserved_for(reservation) is not none
+  claim @reserved_for(reservation) is none
   claim @free_count == old @free_count + 1 and @last_id == old @last_id
   claim every slot: u32 {
     @records_of(slot)
@@ -163,6 +164,7 @@ pub fn Pool.push(
       (old self).queued(target) + [Queued<P> { id: reservation.id, queued_at: now, procedure }],
     )
     and keeps_queues(old self, self, target)
+  claim @reserved_for(reservation) is none
   claim @free_count == old @free_count and @last_id == old @last_id
   claim every slot: u32 { @records_of(slot) == (old self).records_of(slot) }
   claim keeps_reservations(old self, self, reservation.id)
