@@ -63,9 +63,9 @@ pub type Context { pub readonly frames: [Frame; 4], pub readonly depth: Depth }
     every outer in 0..inner { may_interrupt(@frames[inner].base_level, @frames[outer]) }
   }
 
-  // Only a wait that opted in is ever interrupted.
+  // Only a wait that opted in is ever interrupted, and then nothing holds user procedures off.
   claim every frame in @frames {
-    if frame.wait is some(wait) and wait.outcome == :interrupted { wait.is_interruptible }
+    if frame.wait is some(wait) and wait.outcome == :interrupted { permits_user(frame) }
   }
 
   claim every i in @depth + 1..4 { @frames[i].wait is none }
@@ -104,6 +104,15 @@ pub spec fn may_interrupt(level: Level, frame: Frame) -> Bool {
       and wait.outcome == :interrupted
     :normal => false
   }
+}
+
+// Whether the code is in a wait that opted in, with nothing that holds user procedures off.
+pub spec fn permits_user(frame: Frame) -> Bool {
+  frame.wait is some(wait)
+    and wait.is_interruptible
+    and frame.level == :normal
+    and frame.critical_regions == 0
+    and frame.guarded_regions == 0
 }
 
 pub fn Context.new() -> Context { Context { frames: [Frame {}; 4], depth: 0 } }
@@ -168,6 +177,8 @@ pub fn Context.sleep(self) -> read WaitState? { @unsettled_wait(@depth) }
 // Whether a user procedure would interrupt the wait of the thread's own code. It does so even while
 // the thread is borrowed, and then starts once the thread is given back.
 pub fn Context.invites_user(self) -> Bool {
+  claim result == (@unsettled_wait(0) is not none and permits_user(@frames[0]))
+
   @unsettled_wait(0) is some(wait) and wait.is_interruptible and @frames[0].hold(:user) is none
 }
 
