@@ -48,11 +48,7 @@ spec fn is_settling(before: ThreadState, after: ThreadState, depth: Int, outcome
     and after.context.depth == before.context.depth
     and every i, frame in before.context.frames {
       after.context.frames[i]
-        == if i == depth {
-          context.Frame { ..frame, wait: settled(frame.wait, outcome) }
-        } else {
-          frame
-        }
+        == if i == depth { Frame { ..frame, wait: settled(frame.wait, outcome) } } else { frame }
     }
 }
 
@@ -62,8 +58,7 @@ spec fn only_timed_out(before: ThreadState, after: ThreadState) -> Bool {
     and after.context.depth == before.context.depth
     and every i, frame in before.context.frames {
       after.context.frames[i] == frame
-        or after.context.frames[i]
-          == context.Frame { ..frame, wait: settled(frame.wait, :timed_out) }
+        or after.context.frames[i] == Frame { ..frame, wait: settled(frame.wait, :timed_out) }
     }
 }
 
