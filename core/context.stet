@@ -69,6 +69,7 @@ pub type Context { pub readonly frames: [Frame; 4], pub readonly depth: Depth }
   }
 
   claim every i in @depth + 1..4 { @frames[i].wait is none }
+  claim every frame in @frames { frame.critical_regions >= 0 and frame.guarded_regions >= 0 }
 
 // Each wait is still there, with its deadline and any outcome that it had. The one exception is
 // that a settled wait may have ended, if nothing was on top of it.

@@ -27,6 +27,7 @@ pub type Due = start(Privilege) | wake(Outcome) | discard(Privilege) | retire
 
 // What has to happen in the thread before its running code goes on.
 pub fn ThreadState.due(self) -> Due? {
+  claim (result is not none) == @has_work()
   claim if result is some(:start(level)) { @can_deliver(level) }
 
   // No procedure that may start is left waiting, except behind one of higher privilege.
@@ -60,6 +61,17 @@ fn ThreadState.cleanup_due(self) -> Due? {
   if @records == 0 { :retire } else { none }
 }
 
+pub spec fn ThreadState.has_work(self) -> Bool {
+  if @has_exited {
+    @records == 0 or not @queues.all(queue => queue.is_empty())
+  } else {
+    @can_deliver(:kernel)
+      or @can_deliver(:service)
+      or @can_deliver(:user)
+      or @context.top().wait?.outcome is not none
+  }
+}
+
 pub spec fn ThreadState.can_deliver(self, level: Privilege) -> Bool {
-  not @has_exited and not @queue(level).is_empty() and @context.can_start(level)
+  not @has_exited and not @queue(level).is_empty() and context.may_interrupt(level, @context.top())
 }
