@@ -85,6 +85,8 @@ pub fn Pool.new(capacity: u32) -> Pool<P> {
 }
 
 fn link_to(slot: Int, capacity: u32) -> u32? {
+  require 0 <= slot
+
   if slot < capacity { u32(slot) } else { none }
 }
 
@@ -109,7 +111,8 @@ pub fn Pool.reserve(edit self, target: Target) -> Reservation? {
 
   slot = try @first_free
   @free_count -= 1
-  @last_id += 1
+  @last_id =
+    ProcedureId(Int(@last_id).checked_add(1) else panic("more than 2^63 records were reserved"))
   @free_slots = proof_only(@free_slots[1..])
 
   edit record = @records[slot]
@@ -130,8 +133,10 @@ pub fn Pool.target(self, reservation: Reservation) -> Target {
     return record.target
   }
 
-  panic("the reservation is from another dispatcher")
+  reject_foreign_reservation()
 }
+
+fn reject_foreign_reservation() -> never { panic("the reservation is from another dispatcher") }
 
 pub fn Pool.release(edit self, take reservation: Reservation) {
   proved require @reserved_for(reservation) is not none
@@ -189,6 +194,7 @@ pub fn Pool.pop(edit self, edit queue: Queue, now: Ticks) -> Delivery<P> {
   spec target = (old self).first_target(old queue)
 
   proved require @is_queue_of(target, queue) and not queue.is_empty()
+  proved require every waiting in @queued(target) { waiting.queued_at <= now }
   claim @is_queue_of(target, queue) and result.level == target.level
   claim (old self).queued(target).first() is some(oldest)
     and result.id == oldest.id
@@ -206,14 +212,14 @@ pub fn Pool.pop(edit self, edit queue: Queue, now: Ticks) -> Delivery<P> {
   spec rest = Line<P> { slots: @line(target).slots[1..], queued: @queued(target)[1..] }
   @lines = proof_only(@lines.with_item_at(line_index(target), rest))
 
-  slot = queue.first else panic("only a queue that has a procedure is served")
+  slot = queue.first else never
   edit record = @records[slot]
   queue.first = record.next.take()
   delivery = Delivery {
     id: record.id,
     level: record.target.level,
     delay: now - record.queued_at,
-    procedure: record.procedure.take() else panic("a queued record has a procedure"),
+    procedure: record.procedure.take() else never,
   }
 
   @free(slot)

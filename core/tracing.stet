@@ -29,6 +29,7 @@ pub type EventKind =
 
 // `next` is the place to write, which holds the oldest event once the ring is full.
 pub type Trace { ring: List<Event>, next: Size = 0, recorded: Int = 0 }
+  claim @recorded >= 0 and (@next < @ring.size or @next == 0)
 
 pub fn Trace.new(capacity: u32) -> Trace {
   Trace { ring: List.filled(capacity, Event { time: 0, thread_id: 0, depth: 0, kind: :spawned }) }
@@ -41,8 +42,11 @@ pub fn Trace.record(edit self, event: Event) {
 
   @ring[@next] = event
   @next = if @next + 1 < @ring.size { @next + 1 } else { 0 }
-  @recorded += 1
+  @recorded = @recorded.checked_add(1) else overflow_event_count()
 }
+
+// It would take centuries to get here, at an event each nanosecond.
+fn overflow_event_count() -> never { panic("more than 2^63 events were traced") }
 
 // How many events have been overwritten by later ones.
 pub fn Trace.lost(self) -> Int { max(@recorded - @ring.size, 0) }
