@@ -94,6 +94,12 @@ pub spec fn keeps_procedures(before: Context, after: Context) -> Bool {
   }
 }
 
+pub spec fn has_same_protection(a: Frame, b: Frame) -> Bool {
+  a.level == b.level
+    and a.critical_regions == b.critical_regions
+    and a.guarded_regions == b.guarded_regions
+}
+
 pub spec fn may_interrupt(level: Level, frame: Frame) -> Bool {
   frame.guarded_regions == 0 and match level {
     :kernel => frame.level != :kernel
