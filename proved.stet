@@ -1,0 +1,115 @@
+// Puts the claims about single calls together, into rules about a whole run. This file is only here
+// for its proofs, and the package's users can't import it.
+
+import ./apc {
+  Dispatcher, Level, Privilege, ProcedureId, Region, Reservation, Step, Thread, Ticks, Wait,
+}
+
+// Something that a host can do. Its handles can be any at all, even stale or foreign ones.
+pub type Call =
+  | spawn
+  | exit(Thread)
+  | reserve(Thread, Privilege)
+  | queue(Size, Int)  // With the position of a reservation that the host holds, and a procedure.
+  | release(Size)
+  | set_level(Thread, Level)
+  | enter(Thread, Region)
+  | leave(Thread, Region)
+  | wait(Thread, Ticks?, Bool)
+  | signal(Wait)
+  | advance_to(Ticks)
+  | poll(Thread)
+  | poll_next_ready
+  | finish(Thread, ProcedureId)
+
+// A host that keeps a diary of one thread's procedures of one level.
+pub type Host {
+  kernel: Dispatcher<Int>,
+  reservations: List<Reservation> = [],
+  thread: Thread,
+  level: Privilege,
+  queued: ProofOnly<List<Int>> = proof_only([]),
+  handed_out: ProofOnly<List<Int>> = proof_only([]),
+}
+
+spec fn Host.is_sound(self) -> Bool {
+  @queued == @handed_out + @kernel.pending(@thread, @level).map(waiting => waiting.procedure)
+    and @kernel.is_on_time()
+    and @kernel.heeds_users()
+    and @kernel.tracks(@thread)
+}
+
+// Makes any calls on a new dispatcher, while it watches any one thread and level.
+pub fn run(
+  max_threads: u32,
+  max_records: u32,
+  max_events: u32,
+  calls: [Call],
+  thread: Thread,
+  level: Privilege,
+) -> Host {
+  // What has been run or discarded, followed by what's still pending, is just what was queued. So
+  // nothing is lost, repeated, made up or out of order.
+  claim result.queued
+    == result.handed_out + result.kernel.pending(thread, level).map(waiting => waiting.procedure)
+
+  // Once the thread is gone, all of it has been handed out.
+  claim if not result.kernel.has(thread) { result.handed_out == result.queued }
+
+  // No wait has outlasted its deadline or a user procedure that it permits, and `next_ready` won't
+  // miss the thread.
+  claim result.kernel.is_on_time() and result.kernel.heeds_users() and result.kernel.tracks(thread)
+
+  var host = Host {
+    kernel: Dispatcher<Int>.new(max_threads, max_records, max_events),
+    thread,
+    level,
+  }
+
+  for call in calls {
+    invariant host.is_sound() and host.thread == thread and host.level == level
+
+    host.make(call) catch _ {}
+  }
+
+  host
+}
+
+fn Host.make(edit self, call: Call) {
+  claim if (old self).is_sound() { @is_sound() }
+
+  match call {
+    :spawn => _ = @kernel.spawn()
+    :exit(thread) => @kernel.exit(thread)
+    :reserve(thread, level) => @reservations.push(@kernel.reserve(thread, level))
+    :queue(at, procedure) => if at < @reservations.size {
+      @queue(@reservations.remove(at), procedure)
+    }
+    :release(at) => if at < @reservations.size { @kernel.release(@reservations.remove(at)) }
+    :set_level(thread, level) => _ = @kernel.set_level(thread, level)
+    :enter(thread, region) => @kernel.enter(thread, region)
+    :leave(thread, region) => @kernel.leave(thread, region)
+    :wait(thread, deadline, opts_in) => _ = @kernel.wait(thread, deadline, opts_in)
+    :signal(wait) => _ = @kernel.signal(wait)
+    :advance_to(time) => @kernel.advance_to(time)
+    :poll(thread) => @poll(thread)
+    :poll_next_ready => if @kernel.next_ready() is some(thread) { @poll(thread) }
+    :finish(thread, id) => @kernel.finish(thread, id)
+  }
+}
+
+fn Host.queue(edit self, take reservation: Reservation, procedure: Int) {
+  claim if (old self).is_sound() { @is_sound() }
+
+  spec is_watched = @kernel.is_reserved_for(reservation, @thread, @level)
+  @queued = proof_only(if is_watched { @queued + [procedure] } else { @queued })
+  @kernel.queue(reservation, procedure)
+}
+
+fn Host.poll(edit self, thread: Thread) {
+  if @kernel.poll(thread) is :run(call) | :discard(call)
+      and thread == @thread
+      and call.level == @level {
+    @handed_out = proof_only(@handed_out + [call.procedure])
+  }
+}
