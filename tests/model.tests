@@ -1,11 +1,20 @@
 // A slow, plain version of the rules, which shares no code with the package. Levels are the numbers
-// 0 to 3, things are named by their ids, and each call returns its answer as text.
+// 0 to 3, things are named by their ids, and each call returns its answer as text. It also writes
+// the lines that the trace should have.
 
 const user = 1
 const kernel = 3
+const level_names: [Str; 4] = ["normal", "user", "service", "kernel"]
 
 pub data Request { id: Int, thread: Int, level: Int, queued_at: Int = 0 }
-pub data Sleep { deadline: Int?, permits_user: Bool, outcome: Text? = none }
+
+pub data Sleep {
+  thread: Int,
+  depth: Int,
+  deadline: Int?,
+  permits_user: Bool,
+  outcome: Text? = none,
+}
 
 // A thread's own code has the id 0.
 pub data Activity {
@@ -28,12 +37,14 @@ pub data Model {
   reserved: List<Request> = [],
   queued: List<Request> = [],
   sleeps: List<Sleep> = [],
+  lines: List<Text> = [],
 }
 
 pub fn Model.spawn(edit self) -> Text {
   if @threads.size == @max_threads { return "out_of_threads" }
   @threads_made += 1
   @threads[@threads_made] = ModelThread { stack: [Activity { id: 0, own_level: 0, level: 0 }] }
+  @log(@threads_made, "spawn")
   "{@threads_made}"
 }
 
@@ -41,6 +52,7 @@ pub fn Model.exit(edit self, thread: Int) -> Text {
   if @threads.has(thread) and @thread(thread).stack.size > 1 { return "in_procedure" }
   if @why_cannot_act(thread) is some(why) { return why }
   @thread(thread).has_exited = true
+  @log(thread, "exit")
   "ok"
 }
 
@@ -49,24 +61,33 @@ pub fn Model.reserve(edit self, thread: Int, level: Int) -> Text {
   if @reserved.size + @queued.size == @max_records { return "out_of_records" }
   @requests_made += 1
   @reserved.push(Request { id: @requests_made, thread, level })
+  @log(thread, "reserve {level_names[level]} #{@requests_made}")
   "{@requests_made}"
 }
 
 pub fn Model.queue(edit self, position: Int) {
-  @queued.push(Request { ..@reserved[position], queued_at: @now })
-  @reserved.remove(position)
+  request = @reserved.remove(position)
+  @queued.push(Request { ..request, queued_at: @now })
+  @log(request.thread, "queue {describe(request)}{@why_held(request)}")
   @decide_sleeps()
+}
+
+pub fn Model.release(edit self, position: Int) {
+  request = @reserved.remove(position)
+  @log(request.thread, "release #{request.id}")
 }
 
 pub fn Model.set_level(edit self, thread: Int, level: Int) -> Text {
   if @why_cannot_act(thread) is some(why) { return why }
   if level < @top(thread).own_level { return "below_own_level" }
+  @log(thread, "set level to {level_names[level]}")
   "{replace(edit @top(thread).level, level)}"
 }
 
 pub fn Model.enter(edit self, thread: Int, region: Str) -> Text {
   if @why_cannot_act(thread) is some(why) { return why }
   @top(thread).regions.push(region)
+  @log(thread, "enter {region} region")
   "ok"
 }
 
@@ -74,12 +95,15 @@ pub fn Model.leave(edit self, thread: Int, region: Str) -> Text {
   if @why_cannot_act(thread) is some(why) { return why }
   position = @top(thread).regions.find_where(open => open == region) else return "not_in_region"
   @top(thread).regions.remove(position)
+  @log(thread, "leave {region} region")
   "ok"
 }
 
 pub fn Model.wait(edit self, thread: Int, deadline: Int?, opts_in: Bool) -> Text {
   if @why_cannot_act(thread) is some(why) { return why }
-  @sleeps.push(Sleep { deadline, permits_user: opts_in and @allows(thread, user) })
+  permits_user = opts_in and @allows(thread, user)
+  @sleeps.push(Sleep { thread, depth: @thread(thread).stack.size - 1, deadline, permits_user })
+  @log(thread, "wait {until(deadline)}{if opts_in { ", interruptible" } else { "" }}")
   @top(thread).sleep = @sleeps.size - 1
   @decide_sleeps()
   "ok"
@@ -87,7 +111,7 @@ pub fn Model.wait(edit self, thread: Int, deadline: Int?, opts_in: Bool) -> Text
 
 pub fn Model.signal(edit self, sleep: Int) -> Bool {
   if @sleeps[sleep].outcome is not none { return false }
-  @sleeps[sleep].outcome = "signaled"
+  @settle(sleep, "signaled")
   true
 }
 
@@ -103,7 +127,14 @@ pub fn Model.poll(edit self, thread: Int) -> Text {
   if @next_request(thread) is some(request) {
     @queued.retain(other => other.id != request.id)
     details = "{request.id} at level {request.level} after {@now - request.queued_at}"
-    if @thread(thread).has_exited { return "discard {details}" }
+    line = "{describe(request)}, delayed {@now - request.queued_at}"
+    if @thread(thread).has_exited {
+      @log(thread, "discard {line}")
+      return "discard {details}"
+    }
+
+    if @open_sleep(thread) is not none { @log(thread, "borrowed from its wait") }
+    @log(thread, "start {line}")
     @thread(thread).stack
       .push(Activity { id: request.id, own_level: request.level, level: request.level })
     return "run {details}"
@@ -111,9 +142,11 @@ pub fn Model.poll(edit self, thread: Int) -> Text {
 
   if @outcome(thread) is some(outcome) {
     @top(thread).sleep = none
+    @log(thread, "wake: {outcome}")
     return "wake {outcome}"
   }
 
+  @log(thread, "gone")
   _ = @threads.swap_remove(thread)
   "gone"
 }
@@ -125,6 +158,8 @@ pub fn Model.finish(edit self, thread: Int, id: Int) -> Text {
   if top.sleep is not none { return "waiting" }
   if top.level != top.own_level or top.regions != [] { return "still_protected" }
   _ = @thread(thread).stack.pop()
+  @log(thread, "finish #{id}")
+  if @open_sleep(thread) is some(sleep) { @log(thread, "return to wait {until(sleep.deadline)}") }
   "ok"
 }
 
@@ -166,18 +201,57 @@ fn Model.allows(self, thread: Int, level: Int) -> Bool {
 }
 
 fn Model.decide_sleeps(edit self) {
-  for request in @queued {
+  for request in copy @queued {
     sleep = @thread(request.thread).stack[0].sleep else continue
     if request.level == user and @sleeps[sleep].permits_user and @sleeps[sleep].outcome is none {
-      @sleeps[sleep].outcome = "interrupted"
+      @settle(sleep, "interrupted")
     }
   }
 
-  for edit sleep in @sleeps {
+  // The earliest deadline goes first, and then the wait that began first.
+  var overdue = List<(Int, Int)>()
+  for number, sleep in @sleeps {
     if sleep.outcome is none and sleep.deadline is some(deadline) and deadline <= @now {
-      sleep.outcome = "timed_out"
+      overdue.push((deadline, number))
     }
   }
+
+  for (_, number) in overdue.sorted() { @settle(number, "timed_out") }
+}
+
+fn Model.settle(edit self, sleep: Int, outcome: Str) {
+  @sleeps[sleep].outcome = outcome
+  @log_at(@sleeps[sleep].thread, @sleeps[sleep].depth, "wait settled: {outcome}")
+}
+
+fn Model.why_held(self, request: Request) -> Text {
+  ModelThread { stack, has_exited } = @thread(request.thread)
+  if has_exited { return "" }
+  if stack.any(activity => activity.level >= request.level) {
+    return ", held by the thread's level"
+  }
+
+  regions = stack.flat_map(activity => activity.regions)
+  if regions.has("guarded") { return ", held by a guarded region" }
+  if regions.has("critical") and request.level != kernel { return ", held by a critical region" }
+
+  is_welcome =
+    @outcome(request.thread) == "interrupted" or @open_sleep(request.thread)?.permits_user == true
+  if request.level == user and not is_welcome { ", held for an interruptible wait" } else { "" }
+}
+
+fn Model.log(edit self, thread: Int, what: Str) {
+  @log_at(thread, @thread(thread).stack.size - 1, what)
+}
+
+fn Model.log_at(edit self, thread: Int, depth: Int, what: Str) {
+  @lines.push("{"{@now}".pad_start(4)} thread {thread}  {"| ".repeat(depth)}{what}")
+}
+
+fn describe(request: Request) -> Text { "{level_names[request.level]} #{request.id}" }
+
+fn until(deadline: Int?) -> Text {
+  if deadline is some(time) { "until {time}" } else { "with no deadline" }
 }
 
 fn Model.why_dead(self, thread: Int) -> Text? {
@@ -191,6 +265,11 @@ fn Model.why_cannot_act(self, thread: Int) -> Text? {
 }
 
 fn Model.outcome(self, thread: Int) -> Text? { @sleeps[try @top(thread).sleep].outcome }
+
+fn Model.open_sleep(self, thread: Int) -> Sleep? {
+  sleep = @sleeps[try @top(thread).sleep]
+  if sleep.outcome is none { sleep } else { none }
+}
 
 fn Model.thread(self, id: Int) -> edit ModelThread {
   @threads.get(id) else panic("the thread is gone")

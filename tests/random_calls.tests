@@ -1,8 +1,8 @@
 // Several threads make random calls, in a dispatcher and in the plain model, which have to agree.
 
 import apc {
-  Delivery, Dispatcher, Level, Privilege, ProcedureId, Refusal, Region, Reservation, Status, Thread,
-  Wait,
+  Delivery, Dispatcher, Hold, Level, Privilege, ProcedureId, Refusal, Region, Reservation, Status,
+  Thread, Wait,
 }
 import random
 import ./model { Model }
@@ -10,11 +10,15 @@ import ./model { Model }
 const max_threads = 4
 const max_records = 12
 
+// The trace wraps many times in a run, but has room for all that one step adds.
+const trace_size = 19
+
 // Each procedure's value is its id. `sent` and `received` list them by thread and level, and don't
 // depend on the model.
 type Trial {
   rng: random.Rng,
-  kernel: Dispatcher<Int> = Dispatcher<Int>.new(max_threads, max_records),
+  max_events: u32,
+  kernel: Dispatcher<Int>,
   plain: Model = Model { max_threads, max_records },
   threads: List<Thread> = [],
   reservations: List<Reservation> = [],
@@ -22,22 +26,28 @@ type Trial {
   sent: Map<(Int, Int), List<Int>> = Map(),
   received: Map<(Int, Int), List<Int>> = Map(),
   seen: Set<Text> = Set(),
+  lines_compared: Int = 0,
 }
 
-test "short runs agree with the model" (seed: u32) { _ = run(seed, steps: 200) }
+test "short runs agree with the model" (seed: u32) {
+  _ = run(seed, steps: 200, max_events: each(0, trace_size))
+}
 
 test "a long run agrees with the model, and reaches every case" {
-  seen = run(1, steps: 20_000)
+  seen = run(1, steps: 20_000, max_events: trace_size)
   for answer in ["run", "discard", "gone", "signaled", "timed_out", "interrupted", "depth=3"] {
     expect seen.has(answer)
   }
 
   for refusal in Refusal.all { expect refusal == :time_reversed or seen.has(refusal.name) }
+  for hold in Hold.all { expect seen.has("held {hold.reason}") }
+  for word in ["borrowed", "return", "release"] { expect seen.has(word) }
 }
 
-// Returns the words in the answers that came up.
-fn run(seed: u32, steps: Int) -> Set<Text> {
-  var trial = Trial { rng: random.new(seed) }
+// Returns the words in the answers and the trace that came up.
+fn run(seed: u32, steps: Int, max_events: u32) -> Set<Text> {
+  kernel = Dispatcher<Int>.new(max_threads, max_records, max_events)
+  var trial = Trial { rng: random.new(seed), max_events, kernel }
   trial.spawn()
   for _ in 0..steps {
     trial.step()
@@ -113,7 +123,7 @@ fn Trial.complete(edit self, position: Int) {
   reservation = @reservations.remove(position)
   if @rng.chance(0.1) {
     @kernel.release(reservation)
-    @plain.reserved.remove(position)
+    @plain.release(position)
     return
   }
 
@@ -190,13 +200,19 @@ fn Trial.finish(edit self, thread: Thread, is_mistaken: Bool) {
 // Brings every thread back to its own code, and has it exit.
 fn Trial.shut_down(edit self) {
   for wait in 0..@waits.size { @signal(wait) }
-  while @reservations.size > 0 { @complete(0) }
+  @compare_traces()
+  while @reservations.size > 0 {
+    @complete(0)
+    @compare_traces()
+  }
+
   while @plain.threads.size > 0 {
     thread = @pick_thread()
     @drop_protection(thread)
     @finish(thread, is_mistaken: false)
     @compare(@plain.exit(thread.id), done(() => @kernel.exit(thread)))
     @serve_one()
+    @compare_traces()
   }
 }
 
@@ -205,7 +221,25 @@ fn Trial.compare(edit self, expected: Str, actual: Str) {
   for word in actual.words() { @seen.add(word) }
 }
 
+// Compares the events that have been added since the last time.
+fn Trial.compare_traces(edit self) {
+  events = @kernel.trace.events()
+  expect events.size == min(@plain.lines.size, @max_events)
+  if @max_events == 0 { return }
+  expect @kernel.trace.lost() == @plain.lines.size - events.size
+
+  expected = @plain.lines[@lines_compared..]
+  expect events.last_items(expected.size).map(event => "{event}") == expected
+  for line in expected {
+    for word in line.words() { @seen.add(word) }
+    if line.cut_text(", ").1 is some(reason) { @seen.add(reason) }
+  }
+
+  @lines_compared = @plain.lines.size
+}
+
 fn Trial.compare_states(edit self) {
+  @compare_traces()
   expect @kernel.next_deadline() == @plain.next_deadline()
   expect @kernel.free_records() == max_records - @plain.reserved.size - @plain.queued.size
   for id, thread in @plain.threads {
