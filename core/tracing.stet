@@ -28,8 +28,23 @@ pub type EventKind =
   | gone
 
 // `next` is the place to write, which holds the oldest event once the ring is full.
-pub type Trace { ring: List<Event>, next: Size = 0, recorded: Int = 0 }
-  claim @recorded >= 0 and (@next < @ring.size or @next == 0)
+pub type Trace {
+  ring: List<Event>,
+  next: Size = 0,
+  recorded: Int = 0,
+
+  // Every event that has been recorded, oldest first.
+  history: ProofOnly<List<Event>> = proof_only([]),
+}
+  claim @recorded == @history.size and (@next < @ring.size or @next == 0)
+  claim @recorded >= @ring.size or @next == @recorded
+  claim @next <= @recorded
+
+  // Going back from `next`, the ring has the latest events.
+  claim every at, event in @ring {
+    age = if at < @next { @next - at } else { @next - at + @ring.size }
+    age > @recorded or event == @history[@recorded - age]
+  }
 
 pub fn Trace.new(capacity: u32) -> Trace {
   Trace { ring: List.filled(capacity, Event { time: 0, thread_id: 0, depth: 0, kind: :spawned }) }
@@ -39,7 +54,9 @@ pub fn Trace.is_on(self) -> Bool { @ring.size > 0 }
 
 pub fn Trace.record(edit self, event: Event) {
   require @is_on()
+  claim @history == old @history + [event]
 
+  @history = proof_only(@history + [event])
   @ring[@next] = event
   @next = if @next + 1 < @ring.size { @next + 1 } else { 0 }
   @recorded = @recorded.checked_add(1) else overflow_event_count()
@@ -53,6 +70,8 @@ pub fn Trace.lost(self) -> Int { max(@recorded - @ring.size, 0) }
 
 // The events that are still kept, oldest first.
 pub fn Trace.events(self) -> List<Event> {
+  claim result.size == min(@history.size, @ring.size) and result == @history[@lost()..]
+
   if @recorded < @ring.size { @ring[..@next] } else { @ring[@next..] + @ring[..@next] }
 }
 
