@@ -1,3 +1,4 @@
+import apc { Dispatcher }
 import sim
 import tasks
 import ./helpers { new_kernel, send }
@@ -5,11 +6,22 @@ import ./helpers { new_kernel, send }
 test "a reservation from another dispatcher can't take over a free or a queued record" {
   sim.allow_panics(1)
   is_record_queued = each(false, true)
+  is_released = each(false, true)
   expect tasks.isolated(() => {
     var ours = new_kernel(), theirs = new_kernel()
     our_thread = ours.spawn()
     their_thread = theirs.spawn()
     if is_record_queued { send(edit ours, our_thread, :kernel, "ours") }
-    ours.queue(theirs.reserve(their_thread, :kernel), "theirs")
+    foreign = theirs.reserve(their_thread, :kernel)
+    if is_released { ours.release(foreign) } else { ours.queue(foreign, "theirs") }
   }) fails tasks.StopReport { .. }
+}
+
+test "handles from a larger dispatcher are turned away" {
+  var small = Dispatcher<Text>.new(max_threads: 1, max_records: 1), large = new_kernel()
+  _ = small.wait(small.spawn())
+  _ = large.spawn()
+  thread = large.spawn()
+  expect not small.signal(large.wait(thread))
+  expect small.poll(thread) fails :no_such_thread
 }

@@ -27,6 +27,9 @@ type Trial {
   received: Map<(Int, Int), List<Int>> = Map(),
   seen: Set<Text> = Set(),
   lines_compared: Int = 0,
+
+  // For each thread that has work, how many times `next_ready` has returned another one instead.
+  passed_over: Map<Int, Int> = Map(),
 }
 
 test "short runs agree with the model" (seed: u32) {
@@ -168,10 +171,21 @@ fn Trial.signal(edit self, wait: Int) { expect @kernel.signal(@waits[wait]) == @
 fn Trial.serve_one(edit self) {
   if @kernel.next_ready() is some(thread) {
     expect @plain.has_work(thread.id)
+    @check_turn(thread)
     @poll(thread)
   } else {
     expect @plain.threads.all((id, _) => not @plain.has_work(id))
   }
+}
+
+// A thread with work waits for each of the others once at most.
+fn Trial.check_turn(edit self, chosen: Thread) {
+  @passed_over[chosen.id] = 0
+  for id in @plain.threads.keys() {
+    if id != chosen.id and @plain.has_work(id) { @passed_over.increment(id) }
+  }
+
+  expect @passed_over.all((_, count) => count < max_threads)
 }
 
 fn Trial.poll(edit self, thread: Thread) {
@@ -219,6 +233,7 @@ fn Trial.shut_down(edit self) {
 fn Trial.compare(edit self, expected: Str, actual: Str) {
   expect actual == expected
   for word in actual.words() { @seen.add(word) }
+  @passed_over.retain((id, _) => @plain.threads.has(id) and @plain.has_work(id))
 }
 
 // Compares the events that have been added since the last time.
