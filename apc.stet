@@ -493,7 +493,6 @@ pub fn Dispatcher.advance_to(edit self, time: Ticks) fails Refusal {
   if time < @now { fail :time_reversed }
   @now = time
   while @deadlines.pop_expired(time) is some(key) {
-    invariant @now == time and @threads.size == old @threads.size
     invariant every slot, was in old @threads { only_timed_out(was, @threads[slot]) }
     invariant if (old self).is_on_time() { deadlines_are_set(@threads, @deadlines) }
 

@@ -38,9 +38,7 @@ pub fn Deadlines.earliest(self) -> Ticks? {
 
   claim if result is some(first) { @get(@first_key()) == first }
 
-  prove every at in 0..@tree.size { @tree.entries[0].deadline <= @tree.entries[at].deadline } by {
-    root_is_earliest(@tree, at)
-  }
+  prove every at in 0..@tree.size { @tree.entries[0].deadline <= @tree.entries[at].deadline }
 
   if @tree.size > 0 { @tree.entries[0].deadline } else { none }
 }
@@ -122,6 +120,8 @@ fn Tree.sift_up(edit self, start: Size, entry: Entry) {
   var hole = start
   while hole > 0 {
     invariant @is_heap_around(hole, entry.key) and @keeps_others(old self, entry.key)
+
+    // The entry belongs above whatever is below the hole, so it fits wherever the hole stops.
     invariant every at in 1..@size {
       if parent_of(at) == hole { entry.deadline <= @entries[at].deadline }
     }
@@ -188,14 +188,6 @@ spec fn Tree.keeps_others(self, before: Tree, loose: Int) -> Bool {
   @size == before.size
     and @positions.size == before.positions.size
     and every key in 0..@positions.size { key == loose or @get(key) == before.get(key) }
-}
-
-proof fn root_is_earliest(tree: Tree, at: Int) {
-  require tree.is_heap(), 0 <= at < tree.size
-  decreases at
-  claim tree.entries[0].deadline <= tree.entries[at].deadline
-
-  if at > 0 { root_is_earliest(tree, parent_of(at)) }
 }
 
 // No key is in the heap twice, so it has room for one that's absent.

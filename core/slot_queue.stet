@@ -42,13 +42,7 @@ pub fn SlotQueue.full(limit: u32) -> SlotQueue {
   claim every slot in 0..limit { result.has(slot) }
 
   var queue = SlotQueue.empty(limit)
-  for slot in 0..limit {
-    invariant queue.limit() == limit
-    invariant every earlier in 0..slot { queue.has(earlier) }
-
-    queue.add(slot)
-  }
-
+  for slot in 0..limit { queue.add(slot) }
   queue
 }
 
