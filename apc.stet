@@ -20,8 +20,6 @@ import ./core/threads { ThreadState }
 import ./core/ticks
 import ./core/tracing
 
-pub type Queued<P> = records.Queued<P>
-
 pub type Delivery<P: Owned> = records.Delivery<P>
 pub type Depth = context.Depth
 pub type Event = tracing.Event
@@ -31,6 +29,7 @@ pub type Level = levels.Level
 pub type Outcome = context.Outcome
 pub type Privilege = levels.Privilege
 pub type ProcedureId = context.ProcedureId
+pub type Queued<P: Owned> = records.Queued<P>
 pub type Refusal = refusal.Refusal
 pub type Region = levels.Region
 pub type Reservation = records.Reservation
@@ -70,7 +69,8 @@ pub unique type Dispatcher<P: Owned> {
   threads: List<ThreadState>,
   vacant: SlotQueue,
 
-  // Has each thread with something due, and may have others that have since been polled.
+  // Has each thread with something due, unless `next_ready` has returned it and it's yet to be
+  // polled. It may have others too, that have been polled since they were added.
   ready: SlotQueue,
   pool: Pool<P>,
   deadlines: Deadlines,
@@ -79,17 +79,65 @@ pub unique type Dispatcher<P: Owned> {
   pub readonly now: Ticks = 0,
   pub readonly trace: Trace,
 }
+  // The parts agree with each other. The terms that the other claims use are at the end of this
+  // file.
   claim @vacant.limit() == @threads.size and @ready.limit() == @threads.size
   claim @threads.size <= u32.max_value()
-  claim @deadlines.key_count() == @threads.size * waits_per_thread
+    and @deadlines.key_count() == @threads.size * waits_per_thread
   claim @last_thread_id >= no_thread and slots_agree(@threads, @vacant, @last_thread_id)
   claim exits_are_clean(@threads)
   claim pool_agrees(@threads, @pool)
+  claim deadlines_agree(@threads, @deadlines)
   claim every target: Target {
     every waiting in @pool.queued(target) { waiting.queued_at <= @now }
   }
 
-  claim deadlines_agree(@threads, @deadlines)
+  claim every pub method {
+    if fails { identical(self, old self) }
+  }
+
+  // Only `queue` adds a procedure, and only `poll` takes one out.
+  claim every pub method except [queue, poll] {
+    every other: Thread {
+      every level: Privilege {
+        identical(@pending(other, level), (old self).pending(other, level))
+      }
+    }
+  }
+
+  // A reservation stays good, for the same thread and level, until it's used.
+  claim every pub method except [queue, release] { keeps_reservations(old self, self, none) }
+
+  // A procedure counts as in progress, at its own privilege, until it's finished.
+  claim every pub method except [finish] {
+    every slot, state in old @threads {
+      if not state.has_exited {
+        context.keeps_procedures(state.context, @threads[slot].context)
+      }
+    }
+  }
+
+  // Only `poll` starts one.
+  claim every pub method except [poll, finish] {
+    every slot, state in old @threads { @threads[slot].context.depth == state.context.depth }
+  }
+
+  // Code keeps its level and its regions until it changes them itself.
+  claim every pub method except [set_level, enter, leave] { keeps_protection(old self, self, none) }
+
+  // No call moves a deadline, changes an outcome or drops a wait that's still going on.
+  claim every pub method {
+    @threads.size == old @threads.size and every slot, state in old @threads {
+      if not state.has_exited { context.keeps_waits(state.context, @threads[slot].context) }
+    }
+  }
+
+  // The other calls leave every wait just as it is.
+  claim every pub method except [wait, signal, advance_to, queue, poll] {
+    every other: Wait { @state_of(other) == (old self).state_of(other) }
+  }
+
+  claim every pub method except [advance_to] { @now == old @now }
 
   // No wait times out early.
   claim every state in @threads {
@@ -117,39 +165,16 @@ pub unique type Dispatcher<P: Owned> {
     }
   }
 
-  // The other calls leave every wait just as it is.
-  claim every pub method except [wait, signal, advance_to, queue, poll] {
-    every other: Wait { @state_of(other) == (old self).state_of(other) }
-  }
-
-  claim every pub method except [advance_to] { @now == old @now }
-
-  claim every pub method {
-    if fails { identical(self, old self) }
-  }
-
-  // No call moves a deadline, changes an outcome or drops a wait that's still going on.
-  claim every pub method {
-    @threads.size == old @threads.size and every slot, state in old @threads {
-      if not state.has_exited { context.keeps_waits(state.context, @threads[slot].context) }
-    }
-  }
-
-  // A procedure counts as in progress, at its own privilege, until it's finished.
-  claim every pub method except [finish] {
-    every slot, state in old @threads {
-      if not state.has_exited {
-        context.keeps_procedures(state.context, @threads[slot].context)
-      }
-    }
-  }
-
-  // Code keeps its level and its regions until it changes them itself.
-  claim every pub method except [set_level, enter, leave] { keeps_protection(old self, self, none) }
-
   // Only `exit` ends a thread, and nothing brings one back.
   claim every pub method except [exit, spawn] {
     every other: Thread { @is_live(other) == (old self).is_live(other) }
+  }
+
+  // A thread keeps its slot until `poll` says that it's gone.
+  claim every pub method except [poll] {
+    every other: Thread {
+      if (old self).has(other) { @has(other) }
+    }
   }
 
   // No id is used twice.
@@ -157,25 +182,6 @@ pub unique type Dispatcher<P: Owned> {
     @last_thread_id >= old @last_thread_id
       and @last_wait_id >= old @last_wait_id
       and Int(@pool.last_id) >= Int(old @pool.last_id)
-  }
-
-  // Only `queue` adds a procedure, and only `poll` takes one out.
-  claim every pub method except [queue, poll] {
-    every other: Thread {
-      every level: Privilege {
-        identical(@pending(other, level), (old self).pending(other, level))
-      }
-    }
-  }
-
-  // A reservation stays good, for the same thread and level, until it's used.
-  claim every pub method except [queue, release] { keeps_reservations(old self, self, none) }
-
-  // A thread keeps its slot until `poll` says that it's gone.
-  claim every pub method except [poll] {
-    every other: Thread {
-      if (old self).has(other) { @has(other) }
-    }
   }
 
 // The id in a vacant slot.
@@ -542,7 +548,6 @@ fn Dispatcher.interrupt_if_invited(edit self, slot: u32) {
 fn Dispatcher.settle(edit self, slot: u32, depth: Depth, outcome: Outcome) {
   proved require slot < @threads.size and @threads[slot].context.unsettled_wait(depth) is not none
   proved require if outcome == :interrupted { depth == 0 and @threads[slot].context.invites_user() }
-
   proved require if outcome == :timed_out {
     @threads.get(slot)?.context.frames[depth].wait is some(wait)
       and wait.deadline is some(time)
@@ -636,6 +641,15 @@ pub fn Dispatcher.poll(edit self, thread: Thread) -> Step<P> fails Refusal {
       and after.top().base_level == call.level
       and after.top().level == call.level
       and every i in 0..=before.depth { context.may_interrupt(after.top().level, before.frames[i]) }
+  }
+
+  // No other thread is touched, and nothing starts unless it's handed out to run.
+  claim every slot, state in old @threads {
+    if slot != thread.slot {
+      identical(@threads[slot], state)
+    } else {
+      (succeeds and result is :run(_)) or @threads[slot].context.depth == state.context.depth
+    }
   }
 
   // Only a live thread runs procedures, and only one that has exited discards them.
