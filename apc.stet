@@ -6,8 +6,6 @@
 
 pub module
 
-must only panic explicitly
-
 part proofs/invariants
 
 import ./core/context { Frame, WaitState }

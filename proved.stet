@@ -1,6 +1,10 @@
 // Puts the claims about single calls together, into rules about a whole run. This file is only here
 // for its proofs, and the package's users can't import it.
 
+// This covers the whole package. It's here and not in apc.stet, where it would fail an importer's
+// release, which doesn't use the package's claims to prove its guards.
+must only panic explicitly
+
 import ./apc {
   Dispatcher, Level, Privilege, ProcedureId, Region, Reservation, Step, Thread, Ticks, Wait,
 }

@@ -1,0 +1,41 @@
+#!/bin/sh
+# Releases another project that adds this package. Its release proves the package's preconditions
+# again, for its own type of procedure, and by rules that differ from those of `stet prove` here.
+set -e
+package=$PWD
+project=$(mktemp -d)
+trap 'rm -rf "$project"' EXIT
+
+stet new "$project" tool empty
+cd "$project"
+stet add "$package" kernel/apc
+rm -f src/main.tests
+cat > src/main.stet <<'END'
+import kernel/apc { Dispatcher, Reservation }
+
+type Procedure = measured(F64?) | counted(Map<Text, Int>) | chained(Reservation)
+
+fn main() {
+  var kernel = Dispatcher<Procedure>.new(max_threads: 1, max_records: 2)
+  thread = kernel.spawn()
+  _ = kernel.wait(thread, deadline: 50)
+  reservation = kernel.reserve(thread, :kernel)
+  kernel.queue(reservation, :measured(1.5))
+  kernel.advance_to(50)
+
+  while kernel.next_ready() is some(ready) {
+    match kernel.poll(ready) {
+      :run(call) => {
+        if call.procedure is :measured(some(value)) { Console.print("measured {value}") }
+        kernel.finish(ready, call.id)
+      }
+      :wake(outcome) => Console.print("{outcome}")
+      :discard(_) | :gone | :nothing => {}
+    }
+  }
+}
+END
+
+stet release
+test "$(out/main)" = "measured 1.5
+timed_out"
