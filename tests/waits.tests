@@ -117,6 +117,19 @@ test "waits time out by deadline, and then in the order that they began" {
   expect kernel.advance_to(7) fails :time_reversed
 }
 
+test "a thread that was served earlier doesn't wake ahead of one that timed out first" {
+  var kernel = new_kernel()
+  first = kernel.spawn()
+  second = kernel.spawn()
+  send(edit kernel, second, :kernel, "read")
+  kernel.finish(second, start(edit kernel, second, "read"))
+
+  _ = kernel.wait(first, deadline: 10)
+  _ = kernel.wait(second, deadline: each(10, 20))
+  kernel.advance_to(20)
+  expect drain(edit kernel) == ["1 timed_out", "2 timed_out"]
+}
+
 test "a sleeping thread can't act" {
   var kernel = new_kernel()
   thread = kernel.spawn()
