@@ -38,6 +38,9 @@ pub data Model {
   queued: List<Request> = [],
   sleeps: List<Sleep> = [],
   lines: List<Text> = [],
+
+  // The threads that have work, starting with the one that has waited longest to be polled for it.
+  ready: List<Int> = [],
 }
 
 pub fn Model.spawn(edit self) -> Text {
@@ -120,9 +123,24 @@ pub fn Model.advance_to(edit self, time: Int) {
   @decide_sleeps()
 }
 
+pub fn Model.next_ready(edit self) -> Int? {
+  if @ready.is_empty() { none } else { @ready.remove(0) }
+}
+
+// Has to follow each call. Only `advance_to` gives work to several threads, and it does so in turn.
+pub fn Model.update_ready(edit self) {
+  var ready = @ready.filter(thread => @threads.has(thread) and @has_work(thread))
+  for thread in @threads.keys() {
+    if @has_work(thread) { ready.push_unique(thread) }
+  }
+
+  @ready = ready
+}
+
 pub fn Model.poll(edit self, thread: Int) -> Text {
   if not @threads.has(thread) { return "no_such_thread" }
   if not @has_work(thread) { return "nothing" }
+  @ready.retain(other => other != thread)
 
   if @next_request(thread) is some(request) {
     @queued.retain(other => other.id != request.id)
@@ -222,6 +240,7 @@ fn Model.decide_sleeps(edit self) {
 fn Model.settle(edit self, sleep: Int, outcome: Str) {
   @sleeps[sleep].outcome = outcome
   @log_at(@sleeps[sleep].thread, @sleeps[sleep].depth, "wait settled: {outcome}")
+  @update_ready()
 }
 
 fn Model.why_held(self, request: Request) -> Text {

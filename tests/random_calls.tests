@@ -28,7 +28,8 @@ type Trial {
   seen: Set<Text> = Set(),
   lines_compared: Int = 0,
 
-  // For each thread that has work, how many times `next_ready` has returned another one instead.
+  // For each thread that has work, how many times `next_ready` has returned another one instead,
+  // since it was last polled.
   passed_over: Map<Int, Int> = Map(),
 }
 
@@ -127,13 +128,14 @@ fn Trial.complete(edit self, position: Int) {
   if @rng.chance(0.1) {
     @kernel.release(reservation)
     @plain.release(position)
-    return
+  } else {
+    request = @plain.reserved[position]
+    @sent.get_or_insert((request.thread, request.level), []).push(request.id)
+    @kernel.queue(reservation, request.id)
+    @plain.queue(position)
   }
 
-  request = @plain.reserved[position]
-  @sent.get_or_insert((request.thread, request.level), []).push(request.id)
-  @kernel.queue(reservation, request.id)
-  @plain.queue(position)
+  @plain.update_ready()
 }
 
 fn Trial.change_protection(edit self, thread: Thread) {
@@ -169,7 +171,9 @@ fn Trial.wait(edit self, thread: Thread) {
 fn Trial.signal(edit self, wait: Int) { expect @kernel.signal(@waits[wait]) == @plain.signal(wait) }
 
 fn Trial.serve_one(edit self) {
-  if @kernel.next_ready() is some(thread) {
+  chosen = @kernel.next_ready()
+  expect chosen?.id == @plain.next_ready()
+  if chosen is some(thread) {
     expect @plain.has_work(thread.id)
     @check_turn(thread)
     @poll(thread)
@@ -180,7 +184,6 @@ fn Trial.serve_one(edit self) {
 
 // A thread with work waits for each of the others once at most.
 fn Trial.check_turn(edit self, chosen: Thread) {
-  @passed_over[chosen.id] = 0
   for id in @plain.threads.keys() {
     if id != chosen.id and @plain.has_work(id) { @passed_over.increment(id) }
   }
@@ -189,6 +192,7 @@ fn Trial.check_turn(edit self, chosen: Thread) {
 }
 
 fn Trial.poll(edit self, thread: Thread) {
+  @passed_over[thread.id] = 0
   step = answer(() => match @kernel.poll(thread) {
     :run(call) => "run {@receive(thread, call)}"
     :discard(call) => "discard {@receive(thread, call)}"
@@ -233,6 +237,7 @@ fn Trial.shut_down(edit self) {
 fn Trial.compare(edit self, expected: Str, actual: Str) {
   expect actual == expected
   for word in actual.words() { @seen.add(word) }
+  @plain.update_ready()
   @passed_over.retain((id, _) => @plain.threads.has(id) and @plain.has_work(id))
 }
 
