@@ -1,19 +1,28 @@
 // A first-in, first-out queue of the numbers below a fixed limit, which holds each at most once. So
-// it can't overflow.
+// it can't overflow. It's linked both ways, so that a number can leave before its turn.
+
+// The links mean nothing while the slot isn't queued.
+type Link { is_queued: Bool = false, previous: u32? = none, next: u32? = none }
 
 pub type SlotQueue {
-  ring: List<u32>,
-  is_queued: List<Bool>,
-  start: Size = 0,
-  size: Size = 0,
+  links: List<Link>,
+  first: u32? = none,
+  last: u32? = none,
 
   // The slots that are in the queue, oldest first.
   pub readonly items: ProofOnly<List<u32>> = proof_only([]),
 }
-  claim @is_queued.size == @ring.size and (@start < @ring.size or @start == 0)
-  claim @size == @items.size and @size == @is_queued.count(is_queued => is_queued)
+  claim @first == @items.first() and @last == @items.last()
   claim every i, slot in @items {
-    slot < @ring.size and @is_queued[slot] and @ring.get(wrapped(@start + i, @ring.size)) == slot
+    slot < @links.size
+      and @links[slot]
+        == Link { is_queued: true, previous: @items.get(i - 1), next: @items.get(i + 1) }
+  }
+
+  claim every slot, link in @links {
+    if link.is_queued {
+      any item in @items { item == slot }
+    }
   }
 
   claim every j in 0..@items.size {
@@ -22,19 +31,17 @@ pub type SlotQueue {
 
   claim every method { @limit() == (old self).limit() }
 
-pub spec fn SlotQueue.limit(self) -> Int { @ring.size }
+pub spec fn SlotQueue.limit(self) -> Int { @links.size }
 
-pub spec fn SlotQueue.has(self, slot: Int) -> Bool { 0 <= slot < @limit() and @is_queued[slot] }
-
-spec fn wrapped(at: Int, limit: Int) -> Int {
-  if at < limit { at } else { at - limit }
+pub spec fn SlotQueue.has(self, slot: Int) -> Bool {
+  0 <= slot < @limit() and @links[slot].is_queued
 }
 
 pub fn SlotQueue.empty(limit: u32) -> SlotQueue {
   claim result.limit() == limit
   claim every slot: u32 { not result.has(slot) }
 
-  SlotQueue { ring: List.filled(limit, u32(0)), is_queued: List.filled(limit, false) }
+  SlotQueue { links: List.filled(limit, Link {}) }
 }
 
 pub fn SlotQueue.full(limit: u32) -> SlotQueue {
@@ -53,11 +60,34 @@ pub fn SlotQueue.add(edit self, slot: u32) {
   claim @items == if (old self).has(slot) { old @items } else { old @items + [slot] }
   claim every other in 0..@limit() { @has(other) == (other == slot or (old self).has(other)) }
 
-  if @is_queued[slot] { return }
-  @ring[@position(@size)] = slot
-  @is_queued[slot] = true
-  @size += 1
+  if @links[slot].is_queued { return }
+  @links[slot] = Link { is_queued: true, previous: @last }
+  if @last is some(last) { @links[last].next = slot } else { @first = slot }
+  @last = slot
   @items = proof_only(@items + [slot])
+}
+
+// Does nothing if the slot isn't in the queue.
+pub fn SlotQueue.remove(edit self, slot: u32) {
+  proved require slot < @limit()
+  claim never panics
+  claim @items
+    == if (old @items).find(slot) is some(at) {
+      (old @items)[..at] + (old @items)[at + 1..]
+    } else {
+      old @items
+    }
+
+  claim every other in 0..@limit() { @has(other) == (other != slot and (old self).has(other)) }
+
+  Link { is_queued, previous, next } = @links[slot]
+  if not is_queued { return }
+  if previous is some(before) { @links[before].next = next } else { @first = next }
+  if next is some(after) { @links[after].previous = previous } else { @last = previous }
+  @links[slot].is_queued = false
+
+  spec at = @items.find(slot) else 0
+  @items = proof_only(@items[..at] + @items[at + 1..])
 }
 
 pub fn SlotQueue.pop(edit self) -> u32? {
@@ -70,16 +100,7 @@ pub fn SlotQueue.pop(edit self) -> u32? {
 
   claim every other in 0..@limit() { @has(other) == (result != other and (old self).has(other)) }
 
-  if @size == 0 { return none }
-  slot = @ring[@start]
-  @start = @position(1)
-  @is_queued[slot] = false
-  @size -= 1
-  @items = proof_only(@items[1..])
+  slot = try @first
+  @remove(slot)
   slot
-}
-
-fn SlotQueue.position(self, offset: Size) -> Size {
-  at = @start + offset
-  if at < @ring.size { at } else { at - @ring.size }
 }
