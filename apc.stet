@@ -106,6 +106,11 @@ pub unique type Dispatcher<P: Owned> {
   // A reservation stays good, for the same thread and level, until it's used.
   claim every pub method except [queue, release] { keeps_reservations(old self, self, none) }
 
+  // No record is used up but by a request, so the room that was asked for doesn't leak away.
+  claim every pub method except [reserve, release, poll] {
+    @free_records() == (old self).free_records()
+  }
+
   // A procedure counts as in progress, at its own privilege, until it's finished.
   claim every pub method except [finish] {
     every slot, state in old @threads {
@@ -180,6 +185,9 @@ pub unique type Dispatcher<P: Owned> {
     }
   }
 
+  // The trace is only ever added to.
+  claim every pub method { @trace.continues(old @trace) }
+
   // No id is used twice.
   claim every pub method {
     @last_thread_id >= old @last_thread_id
@@ -196,7 +204,8 @@ const waits_per_thread = 4
 // Allocates room for that many threads and records at once, and for a trace of the latest
 // `max_events`. After that, only reading the trace allocates.
 pub fn Dispatcher.new(max_threads: u32, max_records: u32, max_events: u32 = 0) -> Dispatcher<P> {
-  claim result.free_records() == max_records
+  claim result.threads.size == max_threads and result.free_records() == max_records
+  claim result.trace.capacity() == max_events and result.trace.history.size == 0
   claim result.is_on_time() and result.heeds_users()
   claim every thread: Thread { not result.has(thread) }
 
@@ -299,7 +308,6 @@ pub fn Dispatcher.queue(edit self, take reservation: Reservation, take procedure
   // It uses up that reservation, and no other.
   claim (old self).honors(reservation) and not @honors(reservation)
   claim keeps_reservations(old self, self, reservation.id)
-  claim @free_records() == (old self).free_records()
 
   // The procedure joins the end of the queue that it was reserved for, and no other queue changes.
   claim every thread: Thread {
@@ -506,6 +514,7 @@ pub fn Dispatcher.advance_to(edit self, time: Ticks) fails Refusal {
   while @deadlines.pop_expired(time) is some(key) {
     invariant every slot, was in old @threads { only_timed_out(was, @threads[slot]) }
     invariant if (old self).is_on_time() { deadlines_are_set(@threads, @deadlines) }
+    invariant @trace.continues(old @trace)
 
     @settle(u32(key / waits_per_thread), key % waits_per_thread, :timed_out)
   }
@@ -567,6 +576,7 @@ fn Dispatcher.settle(edit self, slot: u32, depth: Depth, outcome: Outcome) {
     trace: @trace,
   })
 
+  claim @trace.continues(old @trace)
   claim @threads.size == old @threads.size and slot < @threads.size
   claim every other, was in old @threads { other == slot or identical(@threads[other], was) }
   claim every other, state in @threads {
@@ -631,14 +641,12 @@ pub fn Dispatcher.poll(edit self, thread: Thread) -> Step<P> fails Refusal {
   }
 
   // A procedure that's handed out to run may interrupt everything that's in progress in the thread,
-  // and is then on top of it.
+  // and is then on top of it, awake and in no region.
   claim if succeeds and result is :run(call) {
     before = (old @threads)[thread.slot].context
     after = @threads[thread.slot].context
     after.depth == before.depth + 1
-      and after.top().procedure == call.id
-      and after.top().base_level == call.level
-      and after.top().level == call.level
+      and after.top() == Frame { procedure: call.id, base_level: call.level, level: call.level }
       and every i in 0..=before.depth { context.may_interrupt(after.top().level, before.frames[i]) }
   }
 
@@ -662,8 +670,11 @@ pub fn Dispatcher.poll(edit self, thread: Thread) -> Step<P> fails Refusal {
       and call.id == oldest.id
       and call.delay == @now - oldest.queued_at
       and identical(call.procedure, oldest.procedure)
-      and @free_records() == (old self).free_records() + 1
   }
+
+  // Its record is free again, and no other record is taken or freed.
+  claim @free_records()
+    == (old self).free_records() + Int(succeeds and result is :run(_) | :discard(_))
 
   // That one leaves its queue, and no other does, even if the thread is now gone.
   claim every other: Thread {

@@ -34,7 +34,7 @@ pub type Trace {
   recorded: Int = 0,
 
   // Every event that has been recorded, oldest first.
-  history: ProofOnly<List<Event>> = proof_only([]),
+  pub readonly history: ProofOnly<List<Event>> = proof_only([]),
 }
   claim @recorded == @history.size and (@next < @ring.size or @next == 0)
   claim @recorded >= @ring.size or @next == @recorded
@@ -45,6 +45,15 @@ pub type Trace {
     age = if at < @next { @next - at } else { @next - at + @ring.size }
     age > @recorded or event == @history[@recorded - age]
   }
+
+pub spec fn Trace.capacity(self) -> Int { @ring.size }
+
+// Whether this is the earlier trace, with any number of events added to it.
+pub spec fn Trace.continues(self, earlier: Trace) -> Bool {
+  @capacity() == earlier.capacity()
+    and @history.size >= earlier.history.size
+    and every i, event in earlier.history { @history[i] == event }
+}
 
 pub fn Trace.new(capacity: u32) -> Trace {
   Trace { ring: List.filled(capacity, Event { time: 0, thread_id: 0, depth: 0, kind: :spawned }) }
