@@ -512,6 +512,7 @@ pub fn Dispatcher.advance_to(edit self, time: Ticks) fails Refusal {
   if time < @now { fail :time_reversed }
   @now = time
   while @deadlines.pop_expired(time) is some(key) {
+    decreases @deadlines.size()
     invariant every slot, was in old @threads { only_timed_out(was, @threads[slot]) }
     invariant if (old self).is_on_time() { deadlines_are_set(@threads, @deadlines) }
     invariant @trace.continues(old @trace)

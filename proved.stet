@@ -52,6 +52,9 @@ pub fn run(
   thread: Thread,
   level: Privilege,
 ) -> Host {
+  // No call hangs.
+  claim terminates
+
   // What has been run or discarded, followed by what's still pending, is just what was queued. So
   // nothing is lost, repeated, made up or out of order.
   claim result.queued

@@ -84,6 +84,7 @@ pub fn Deadlines.pop_expired(edit self, now: Ticks) -> Size? {
   }
 
   claim every other: Int { result == other or @get(other) == (old self).get(other) }
+  claim @size() == (old self).size() - Int(result is not none)
 
   if (try @earliest()) > now { return none }
   key = @tree.entries[0].key
@@ -146,6 +147,9 @@ pub spec fn Deadlines.key_count(self) -> Int { @tree.positions.size }
 
 // The key's deadline, if it has one.
 pub spec fn Deadlines.get(self, key: Int) -> Ticks? { @tree.get(key) }
+
+// How many keys have a deadline.
+pub spec fn Deadlines.size(self) -> Int { @tree.size }
 
 pub spec fn Deadlines.first_key(self) -> Int { @tree.entries.first()?.key else absent }
 
