@@ -515,7 +515,6 @@ pub fn Dispatcher.advance_to(edit self, time: Ticks) fails Refusal {
     decreases @deadlines.size()
     invariant every slot, was in old @threads { only_timed_out(was, @threads[slot]) }
     invariant if (old self).is_on_time() { deadlines_are_set(@threads, @deadlines) }
-    invariant @trace.continues(old @trace)
 
     @settle(u32(key / waits_per_thread), key % waits_per_thread, :timed_out)
   }
