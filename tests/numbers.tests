@@ -1,7 +1,10 @@
 // Several dispatchers, as for several processors.
 
 import apc { Dispatcher }
-import ./helpers { drain, send }
+import runtime
+import sim
+import tasks
+import ./helpers { drain, send, start }
 
 fn numbered(number: Int) -> Dispatcher<Text> {
   Dispatcher<Text>.new(max_threads: 1, max_records: 2, max_events: 20, number)
@@ -23,4 +26,59 @@ test "a dispatcher's number shows in neither its ids nor its trace" {
        0 thread 1  finish #1
        0 thread 1  wake: signaled
     """
+}
+
+test "a dispatcher refuses another's thread, and is left as it was" {
+  var first = numbered(1), second = numbered(2)
+  foreign = first.spawn()
+  own = second.spawn()
+  expect foreign.id == 1 and own.id == 1 and foreign != own
+
+  send(edit second, own, :kernel, "read")
+  read_id = start(edit second, own, "read")
+  before = ("{second.trace}", second.free_records(), second.status(own))
+  expect second.status(foreign) fails :no_such_thread
+  expect second.exit(foreign) fails :no_such_thread
+  expect second.reserve(foreign, :user) fails :no_such_thread
+  expect second.set_level(foreign, :kernel) fails :no_such_thread
+  expect second.enter(foreign, :critical) fails :no_such_thread
+  expect second.leave(foreign, :critical) fails :no_such_thread
+  expect second.wait(foreign) fails :no_such_thread
+  expect second.poll(foreign) fails :no_such_thread
+  expect second.finish(foreign, read_id) fails :no_such_thread
+  expect ("{second.trace}", second.free_records(), second.status(own)) == before
+}
+
+test "a signal that's sent to the wrong dispatcher wakes nobody" {
+  var first = numbered(1), second = numbered(2)
+  thread = first.spawn()
+  wait = first.wait(thread, deadline: 50)
+  other_wait = second.wait(second.spawn(), deadline: 50)
+  expect not second.signal(wait)
+  expect wait != other_wait
+  expect second.next_ready() is none and second.next_deadline() == 50
+
+  expect first.signal(wait)
+  expect first.next_ready() == thread
+  expect first.poll(thread) is :wake(:signaled)
+}
+
+test "another dispatcher's reservation panics, even if its id is reserved here too" {
+  sim.allow_panics(1)
+  is_released = each(false, true)
+  expect tasks.isolated(() => {
+    var first = numbered(1), second = numbered(2)
+    foreign = first.reserve(first.spawn(), :user)
+    own = second.reserve(second.spawn(), :kernel)
+    expect foreign.id == 1 and own.id == 1
+    if is_released { second.release(foreign) } else { second.queue(foreign, "callback") }
+  }) fails tasks.StopReport { .. }
+
+  expect runtime.last_stop()?.message == "the reservation is from another dispatcher"
+}
+
+test "a dispatcher that's given no number has the number 0" {
+  var unnumbered = Dispatcher<Text>.new(1, 2, 20), zero = numbered(0), one = numbered(1)
+  thread = unnumbered.spawn()
+  expect thread != one.spawn() and thread == zero.spawn()
 }
