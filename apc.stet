@@ -257,6 +257,7 @@ pub fn Dispatcher.spawn(edit self) -> Thread fails Refusal {
 pub fn Dispatcher.exit(edit self, thread: Thread) fails Refusal {
   claim never allocates
 
+  claim if not (old self).has(thread) { fails :no_such_thread }
   claim succeeds == ((old self).is_awake(thread) and (old @threads)[thread.slot].context.depth == 0)
   claim every other: Thread {
     @is_live(other) == ((old self).is_live(other) and not (succeeds and other == thread))
@@ -273,6 +274,8 @@ pub fn Dispatcher.exit(edit self, thread: Thread) fails Refusal {
 
 pub fn Dispatcher.status(self, thread: Thread) -> Status fails Refusal {
   claim never allocates
+
+  claim if @has(thread) { succeeds } else { fails :no_such_thread }
 
   state = @threads[@slot_of(thread)]
   Status {
@@ -292,6 +295,7 @@ pub fn Dispatcher.reserve(edit self, thread: Thread, level: Privilege) -> Reserv
     fails Refusal {
   claim never allocates
 
+  claim if not (old self).has(thread) { fails :no_such_thread }
   claim succeeds == ((old self).is_live(thread) and (old self).free_records() > 0)
   claim if succeeds {
     @is_reserved_for(result, thread, level)
@@ -380,6 +384,7 @@ pub fn Dispatcher.free_records(self) -> Int { @pool.free_count }
 pub fn Dispatcher.set_level(edit self, thread: Thread, level: Level) -> Level fails Refusal {
   claim never allocates
 
+  claim if not (old self).has(thread) { fails :no_such_thread }
   claim succeeds
     == ((old self).is_awake(thread) and Int(level) >= Int((old self).running(thread).base_level))
   claim keeps_protection(old self, self, thread)
@@ -400,6 +405,7 @@ pub fn Dispatcher.set_level(edit self, thread: Thread, level: Level) -> Level fa
 pub fn Dispatcher.enter(edit self, thread: Thread, region: Region) fails Refusal {
   claim never allocates
 
+  claim if not (old self).has(thread) { fails :no_such_thread }
   claim succeeds == (old self).is_awake(thread)
   claim keeps_protection(old self, self, thread)
   claim if succeeds { opens((old self).running(thread), @running(thread), region) }
@@ -413,6 +419,7 @@ pub fn Dispatcher.enter(edit self, thread: Thread, region: Region) fails Refusal
 pub fn Dispatcher.leave(edit self, thread: Thread, region: Region) fails Refusal {
   claim never allocates
 
+  claim if not (old self).has(thread) { fails :no_such_thread }
   claim succeeds == ((old self).is_awake(thread) and is_inside((old self).running(thread), region))
   claim keeps_protection(old self, self, thread)
   claim if succeeds { opens(@running(thread), (old self).running(thread), region) }
@@ -436,6 +443,7 @@ pub fn Dispatcher.wait(
 ) -> Wait fails Refusal {
   claim never allocates
 
+  claim if not (old self).has(thread) { fails :no_such_thread }
   claim succeeds == (old self).is_awake(thread)
 
   // The wait is recorded as it was asked for, in the code that's running.
@@ -490,6 +498,9 @@ pub fn Dispatcher.wait(
 // that a lock or a semaphore can pass the signal to its next waiter.
 pub fn Dispatcher.signal(edit self, wait: Wait) -> Bool {
   claim never allocates
+
+  claim if not (old self).has_wait(wait) { not result }
+  claim result or identical(self, old self)
 
   // It settles just that wait, even if its thread is borrowed.
   claim result == ((old self).state_of(wait) is some(state) and state.outcome is none)
@@ -635,6 +646,7 @@ pub fn Dispatcher.next_ready(edit self) -> Thread? {
 pub fn Dispatcher.poll(edit self, thread: Thread) -> Step<P> fails Refusal {
   claim never allocates
 
+  claim if not (old self).has(thread) { fails :no_such_thread }
   claim succeeds == (old self).has(thread)
   claim (succeeds and result is not :nothing) == (old self).has_work(thread)
   claim @tracks(thread)
@@ -767,6 +779,8 @@ pub fn Dispatcher.poll(edit self, thread: Thread) -> Step<P> fails Refusal {
 pub fn Dispatcher.finish(edit self, thread: Thread, id: ProcedureId) fails Refusal {
   claim never allocates
 
+  claim if not (old self).has(thread) { fails :no_such_thread }
+
   // The running procedure can finish once it has undone its own wait, regions and level.
   claim succeeds
     == ((old self).is_awake(thread)
@@ -869,6 +883,10 @@ fn Dispatcher.slot_of(self, thread: Thread) -> u32 fails Refusal {
 
 // The terms that the claims use
 
+pub spec fn Dispatcher.has_same_number(self, other: Dispatcher<P>) -> Bool {
+  @number == other.number
+}
+
 // Whether this dispatcher has spawned the thread, and hasn't yet reported it as gone.
 pub spec fn Dispatcher.has(self, thread: Thread) -> Bool {
   @threads.get(thread.slot)?.id == thread.id
@@ -899,6 +917,9 @@ pub spec fn Dispatcher.has_work(self, thread: Thread) -> Bool {
 pub spec fn Dispatcher.tracks(self, thread: Thread) -> Bool {
   not @has_work(thread) or @ready.has(thread.slot)
 }
+
+// Whether this dispatcher has begun the wait, and hasn't yet reported its outcome.
+pub spec fn Dispatcher.has_wait(self, wait: Wait) -> Bool { @state_of(wait) is not none }
 
 // What's recorded of the wait, until it has woken its thread.
 spec fn Dispatcher.state_of(self, wait: Wait) -> WaitState? {

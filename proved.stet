@@ -9,6 +9,19 @@ import ./apc {
   Dispatcher, Level, Privilege, ProcedureId, Region, Reservation, Step, Thread, Ticks, Wait,
 }
 
+// Dispatchers with different numbers never have a handle in common. A dispatcher has each handle as
+// it returns it, and turns away any that it doesn't have. The two can be in any states, so this
+// covers a handle that was made long ago, and it means that their handles are never equal.
+pub proof fn handles_are_not_shared(ours: Dispatcher<Int>, theirs: Dispatcher<Int>) {
+  require not ours.has_same_number(theirs)
+
+  claim every thread: Thread { not (ours.has(thread) and theirs.has(thread)) }
+  claim every wait: Wait { not (ours.has_wait(wait) and theirs.has_wait(wait)) }
+  claim every reservation: Reservation {
+    not (ours.honors(reservation) and theirs.honors(reservation))
+  }
+}
+
 // Something that a host can do. Its handles can be any at all, even stale or foreign ones.
 pub type Call =
   | spawn
