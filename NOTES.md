@@ -1,7 +1,6 @@
 # Notes
 
 ## Open questions about the spec
-- **Will a kernel have several dispatchers, such as one for each processor?** Here they can't tell each other's handles apart, so a user procedure that's queued on the wrong one can run at kernel level in another thread. To catch that, `new` would need an id from the host or a source of random numbers.
 - **Should an interrupted wait run user procedures that are queued meanwhile?** Here it does, so one that always queues another keeps the thread past its deadline. It could run just those that were queued when it began to run them.
 
 ## Rules that must always hold
@@ -11,6 +10,7 @@
 4. Nothing starts in my thread that its level or its regions hold off, and a user procedure starts only in a wait that asked for it.
 5. Borrowing my sleeping thread never moves its deadline or loses its wakeup.
 6. Once my request has its record, completing it can't fail or need memory.
+7. A handle from a dispatcher with another number never changes anything in mine.
 
 ## Other rules
 - A wait whose deadline has already been reached times out at once, unless it lets in a user procedure that's already queued.

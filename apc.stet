@@ -35,13 +35,13 @@ pub type Ticks = ticks.Ticks
 pub type Trace = tracing.Trace
 
 // Names a thread of one dispatcher. Ids count up from 1 and aren't reused.
-pub type Thread { slot: u32, pub readonly id: Int }
+pub type Thread { dispatcher: Int, slot: u32, pub readonly id: Int }
   claim @id != no_thread
 
 Thread is Equal
 
 // Names one wait, so a signal that comes late can't end the thread's next one.
-pub type Wait { slot: u32, depth: Depth, id: Int }
+pub type Wait { dispatcher: Int, slot: u32, depth: Depth, id: Int }
 
 Wait is Equal
 
@@ -64,6 +64,7 @@ pub data Status {
 
 // It can't be copied, since each copy would deliver the same procedures.
 pub unique type Dispatcher<P: Owned> {
+  // Each handle carries this, since slots and ids are counted alike in every dispatcher.
   number: Int,
   threads: List<ThreadState>,
   vacant: SlotQueue,
@@ -85,7 +86,7 @@ pub unique type Dispatcher<P: Owned> {
     and @deadlines.key_count() == @threads.size * waits_per_thread
   claim @last_thread_id >= no_thread and slots_agree(@threads, @vacant, @last_thread_id)
   claim exits_are_clean(@threads)
-  claim pool_agrees(@threads, @pool)
+  claim @pool.dispatcher == @number and pool_agrees(@threads, @pool)
   claim deadlines_agree(@threads, @deadlines)
   claim every target: Target {
     every waiting in @pool.queued(target) { waiting.queued_at <= @now }
@@ -205,7 +206,7 @@ const waits_per_thread = 4
 
 // Allocates room for that many threads and records at once, and for a trace of the latest
 // `max_events`. After that, only reading the trace allocates. If there are several dispatchers,
-// give each its own `number`, such as its processor's.
+// give each its own `number`, such as its processor's, and they'll turn away each other's handles.
 pub fn Dispatcher.new(
   max_threads: u32,
   max_records: u32,
@@ -223,7 +224,7 @@ pub fn Dispatcher.new(
     threads: List.filled(max_threads, ThreadState { id: no_thread }),
     vacant: SlotQueue.full(max_threads),
     ready: SlotQueue.empty(max_threads),
-    pool: Pool<P>.new(max_records),
+    pool: Pool<P>.new(max_records, dispatcher: number),
     deadlines: Deadlines.new(Int(max_threads) * waits_per_thread),
     trace: Trace.new(max_events),
   }
@@ -249,7 +250,7 @@ pub fn Dispatcher.spawn(edit self) -> Thread fails Refusal {
   @last_thread_id += 1
   @threads[slot] = ThreadState { id: @last_thread_id }
   @log(slot, :spawned)
-  Thread { slot, id: @last_thread_id }
+  Thread { dispatcher: @number, slot, id: @last_thread_id }
 }
 
 // Ends the thread, which has to be running its own code. From then on `poll` discards each of its
@@ -491,7 +492,7 @@ pub fn Dispatcher.wait(
     }
   }
 
-  Wait { slot, depth, id }
+  Wait { dispatcher: @number, slot, depth, id }
 }
 
 // Reports that the awaited event has happened. Returns false if the wait already had an outcome, so
@@ -509,6 +510,7 @@ pub fn Dispatcher.signal(edit self, wait: Wait) -> Bool {
     @state_of(other) == if other == wait { settled(before, :signaled) } else { before }
   }
 
+  if wait.dispatcher != @number { return false }
   state = @threads.get(wait.slot) else return false
   if state.context.unsettled_wait(wait.depth)?.id != wait.id { return false }
   @settle(wait.slot, wait.depth, :signaled)
@@ -639,7 +641,7 @@ pub fn Dispatcher.next_ready(edit self) -> Thread? {
   }
 
   slot = try @ready.pop()
-  Thread { slot, id: @threads[slot].id }
+  Thread { dispatcher: @number, slot, id: @threads[slot].id }
 }
 
 // Takes the thread's next step. Before resuming a thread's code, poll until there's `:nothing`.
@@ -877,7 +879,10 @@ fn Dispatcher.live_slot(self, thread: Thread) -> u32 fails Refusal {
 }
 
 fn Dispatcher.slot_of(self, thread: Thread) -> u32 fails Refusal {
-  if @threads.get(thread.slot)?.id != thread.id { fail :no_such_thread }
+  if thread.dispatcher != @number or @threads.get(thread.slot)?.id != thread.id {
+    fail :no_such_thread
+  }
+
   thread.slot
 }
 
@@ -889,7 +894,7 @@ pub spec fn Dispatcher.has_same_number(self, other: Dispatcher<P>) -> Bool {
 
 // Whether this dispatcher has spawned the thread, and hasn't yet reported it as gone.
 pub spec fn Dispatcher.has(self, thread: Thread) -> Bool {
-  @threads.get(thread.slot)?.id == thread.id
+  thread.dispatcher == @number and @threads.get(thread.slot)?.id == thread.id
 }
 
 pub spec fn Dispatcher.is_live(self, thread: Thread) -> Bool {
@@ -924,7 +929,7 @@ pub spec fn Dispatcher.has_wait(self, wait: Wait) -> Bool { @state_of(wait) is n
 // What's recorded of the wait, until it has woken its thread.
 spec fn Dispatcher.state_of(self, wait: Wait) -> WaitState? {
   state = try (try @threads.get(wait.slot)).context.frames[wait.depth].wait
-  if state.id == wait.id { state } else { none }
+  if wait.dispatcher == @number and state.id == wait.id { state } else { none }
 }
 
 // Gives the wait that outcome, unless it has one already.

@@ -6,7 +6,7 @@ import ./levels { Privilege }
 import ./ticks { Ticks }
 
 // The right to queue one procedure. It can't be copied, so a request can't be completed twice.
-pub unique type Reservation { slot: u32, pub readonly id: ProcedureId }
+pub unique type Reservation { dispatcher: Int, slot: u32, pub readonly id: ProcedureId }
   claim @id != no_id
 
 // Where a record's procedure is to run.
@@ -38,6 +38,8 @@ pub fn Queue.new() -> Queue { Queue {} }
 pub fn Queue.is_empty(self) -> Bool { @first is none }
 
 pub type Pool<P: Owned> {
+  // The number of the dispatcher that owns the pool.
+  pub readonly dispatcher: Int,
   records: List<Record<P>>,
   first_free: u32?,
   pub readonly free_count: u32,
@@ -48,6 +50,7 @@ pub type Pool<P: Owned> {
   lines: ProofOnly<List<Line<P>>>,
 }
   claim @records.size <= u32.max_value() and Int(@last_id) >= 0
+  claim every pub method { @dispatcher == old @dispatcher }
 
   // No id is ahead of the counter, and a reserved record links to nothing.
   claim every record in @records {
@@ -67,8 +70,8 @@ pub type Pool<P: Owned> {
   claim @lines.size == line_count
   claim every target: Target { is_line(@records, target, @line(target)) }
 
-pub fn Pool.new(capacity: u32) -> Pool<P> {
-  claim result.free_count == capacity
+pub fn Pool.new(capacity: u32, dispatcher: Int) -> Pool<P> {
+  claim result.free_count == capacity and result.dispatcher == dispatcher
   claim every target: Target {
     result.queued(target).size == 0 and result.is_queue_of(target, Queue.new())
   }
@@ -76,6 +79,7 @@ pub fn Pool.new(capacity: u32) -> Pool<P> {
   claim every slot: u32 { result.records_of(slot) == 0 }
 
   Pool {
+    dispatcher,
     records: List.filled_by(capacity, slot => Record<P> { next: link_to(slot + 1, capacity) }),
     first_free: link_to(0, capacity),
     free_count: capacity,
@@ -119,15 +123,16 @@ pub fn Pool.reserve(edit self, target: Target) -> Reservation? {
   @first_free = record.next.take()
   record.id = @last_id
   record.target = target
-  Reservation { slot, id: @last_id }
+  Reservation { dispatcher: @dispatcher, slot, id: @last_id }
 }
 
-// Panics unless the record is still reserved under that id, which keeps a reservation from another
-// pool from corrupting the links.
+// Panics on another dispatcher's reservation. Two dispatchers may have the same number, so it also
+// checks that the record is still reserved under that id, which keeps the links intact.
 pub fn Pool.target(self, reservation: Reservation) -> Target {
   claim @reserved_for(reservation) == result and @records_of(result.thread_slot) > 0
 
-  if @records.get(reservation.slot) is some(record)
+  if reservation.dispatcher == @dispatcher
+      and @records.get(reservation.slot) is some(record)
       and record.id == reservation.id
       and record.procedure is none {
     return record.target
@@ -278,6 +283,7 @@ pub spec fn Pool.queued(self, target: Target) -> [Queued<P>] { @line(target).que
 
 // What the reservation's record is set aside for, unless this pool has no such record.
 pub spec fn Pool.reserved_for(self, reservation: Reservation) -> Target? {
+  if reservation.dispatcher != @dispatcher { return none }
   record = try @records.get(reservation.slot)
   if record.id == reservation.id and record.procedure is none { record.target } else { none }
 }
