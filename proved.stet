@@ -47,6 +47,12 @@ pub type Host {
   level: Privilege,
   queued: ProofOnly<List<Int>> = proof_only([]),
   handed_out: ProofOnly<List<Int>> = proof_only([]),
+
+  // The diary also follows the thread's user procedures. Whenever a wait starts its first one, all
+  // that are pending are added to `users_let_in`, and `is_in_batch` is true until that wait ends.
+  users_let_in: ProofOnly<List<Int>> = proof_only([]),
+  users_run: ProofOnly<List<Int>> = proof_only([]),
+  is_in_batch: ProofOnly<Bool> = proof_only(false),
 }
 
 spec fn Host.is_sound(self) -> Bool {
@@ -75,6 +81,12 @@ pub fn run(
 
   // Once the thread is gone, all of it has been handed out.
   claim if not result.kernel.has(thread) { result.handed_out == result.queued }
+
+  // An interrupted wait runs no user procedure but those that were pending when its first one
+  // started, and has run them all by the time that it ends.
+  claim result.users_run.size <= result.users_let_in.size
+    and result.users_run == result.users_let_in[..result.users_run.size]
+  claim if not result.is_in_batch { result.users_run == result.users_let_in }
 
   // No wait has outlasted its deadline or a user procedure that it permits, and `next_ready` won't
   // miss the thread.
@@ -127,9 +139,19 @@ fn Host.queue(edit self, take reservation: Reservation, procedure: Int) {
 }
 
 fn Host.poll(edit self, thread: Thread) {
-  if @kernel.poll(thread) is :run(call) | :discard(call)
-      and thread == @thread
-      and call.level == @level {
+  spec users = @kernel.pending(@thread, :user).map(waiting => waiting.procedure)
+  step = @kernel.poll(thread)
+  if thread != @thread { return }
+
+  if step is :run(call) | :discard(call) and call.level == @level {
     @handed_out = proof_only(@handed_out + [call.procedure])
   }
+
+  if step is :run(call) and call.level == :user {
+    @users_let_in = proof_only(if @is_in_batch { @users_let_in } else { @users_let_in + users })
+    @users_run = proof_only(@users_run + [call.procedure])
+    @is_in_batch = proof_only(true)
+  }
+
+  if step is :wake(:interrupted) { @is_in_batch = proof_only(false) }
 }

@@ -14,6 +14,9 @@ pub data Sleep {
   deadline: Int?,
   permits_user: Bool,
   outcome: Text? = none,
+
+  // The ids of the thread's user procedures that were queued when the first one started.
+  batch: List<Int>? = none,
 }
 
 // A thread's own code has the id 0.
@@ -143,6 +146,13 @@ pub fn Model.poll(edit self, thread: Int) -> Text {
   @ready.retain(other => other != thread)
 
   if @next_request(thread) is some(request) {
+    if request.level == user
+        and @top(thread).sleep is some(sleep)
+        and @sleeps[sleep].batch is none {
+      users = @queued.filter(other => other.thread == thread and other.level == user)
+      @sleeps[sleep].batch = users.map(other => other.id)
+    }
+
     @queued.retain(other => other.id != request.id)
     details = "{request.id} at level {request.level} after {@now - request.queued_at}"
     line = "{describe(request)}, delayed {@now - request.queued_at}"
@@ -201,13 +211,20 @@ fn Model.next_request(self, thread: Int) -> Request? {
     for request in @queued {
       if request.thread == thread
           and request.level == level
-          and (may_run or @thread(thread).has_exited) {
+          and ((may_run and not @is_too_late(request)) or @thread(thread).has_exited) {
         return request
       }
     }
   }
 
   none
+}
+
+fn Model.is_too_late(self, request: Request) -> Bool {
+  request.level == user
+    and @top(request.thread).sleep is some(sleep)
+    and @sleeps[sleep].batch is some(batch)
+    and not batch.has(request.id)
 }
 
 // This asks everything that's in progress in the thread, where the package asks only the innermost.
@@ -254,8 +271,8 @@ fn Model.why_held(self, request: Request) -> Text {
   if regions.has("guarded") { return ", held by a guarded region" }
   if regions.has("critical") and request.level != kernel { return ", held by a critical region" }
 
-  is_welcome =
-    @outcome(request.thread) == "interrupted" or @open_sleep(request.thread)?.permits_user == true
+  is_welcome = (@outcome(request.thread) == "interrupted" and not @is_too_late(request))
+    or @open_sleep(request.thread)?.permits_user == true
   if request.level == user and not is_welcome { ", held for an interruptible wait" } else { "" }
 }
 
