@@ -1,7 +1,7 @@
 # Notes
 
 ## Open questions about the spec
-- **Should an interrupted wait run user procedures that are queued meanwhile?** Here it does, so one that always queues another keeps the thread past its deadline. It could run just those that were queued when it began to run them.
+None.
 
 ## Rules that must always hold
 1. A procedure that I queue runs once, or is handed back to me once as discarded. Never both, and never neither.
@@ -11,6 +11,7 @@
 5. Borrowing my sleeping thread never moves its deadline or loses its wakeup.
 6. Once my request has its record, completing it can't fail or need memory.
 7. A handle from a dispatcher with another number never changes anything in mine.
+8. An interrupted wait runs every user procedure that was queued when the first one started, and no other.
 
 ## Other rules
 - A wait whose deadline has already been reached times out at once, unless it lets in a user procedure that's already queued.

@@ -86,6 +86,7 @@ pub unique type Dispatcher<P: Owned> {
     and @deadlines.key_count() == @threads.size * waits_per_thread
   claim @last_thread_id >= no_thread and slots_agree(@threads, @vacant, @last_thread_id)
   claim exits_are_clean(@threads)
+  claim batches_agree(@threads)
   claim @pool.dispatcher == @number and pool_agrees(@threads, @pool)
   claim deadlines_agree(@threads, @deadlines)
   claim every target: Target {
@@ -162,6 +163,11 @@ pub unique type Dispatcher<P: Owned> {
   // In the same way, no thread sleeps on in a wait that permits a user procedure that it has.
   claim every pub method {
     if (old self).heeds_users() { @heeds_users() }
+  }
+
+  // Only `poll` begins, uses up or ends a batch, so a procedure that's queued late can't join one.
+  claim every pub method except [poll] {
+    every other: Thread { @batch_left(other) == (old self).batch_left(other) }
   }
 
   // `next_ready` keeps track of every thread, apart from one that it returns, until that's polled.
@@ -435,7 +441,8 @@ pub fn Dispatcher.leave(edit self, thread: Thread, region: Region) fails Refusal
 
 // Puts the running code to sleep until a signal or the deadline. If the wait is interruptible, a
 // user procedure ends it too, unless the thread's level or a region holds that off. The first of
-// these decides the outcome, which `poll` reports.
+// these decides the outcome, which `poll` reports. An interrupted wait runs just the user
+// procedures that are queued when the first of them starts.
 pub fn Dispatcher.wait(
   edit self,
   thread: Thread,
@@ -584,7 +591,12 @@ fn Dispatcher.interrupt_if_invited(edit self, slot: u32) {
 
 fn Dispatcher.settle(edit self, slot: u32, depth: Depth, outcome: Outcome) {
   proved require slot < @threads.size and @threads[slot].context.unsettled_wait(depth) is not none
-  proved require if outcome == :interrupted { depth == 0 and @threads[slot].context.invites_user() }
+  proved require if outcome == :interrupted {
+    depth == 0
+      and @threads[slot].context.invites_user()
+      and not @threads[slot].queue(:user).is_empty()
+  }
+
   proved require if outcome == :timed_out {
     @threads.get(slot)?.context.frames[depth].wait is some(wait)
       and wait.deadline is some(time)
@@ -658,7 +670,8 @@ pub fn Dispatcher.poll(edit self, thread: Thread) -> Step<P> fails Refusal {
     every level: Privilege {
       if (old self).is_live(thread)
           and (old self).pending(thread, level).size > 0
-          and context.may_interrupt(level, (old self).running(thread)) {
+          and context.may_interrupt(level, (old self).running(thread))
+          and (level != :user or (old self).batch_left(thread) != 0) {
         result is :run(call) and not level.is_above(call.level)
       }
     }
@@ -730,8 +743,19 @@ pub fn Dispatcher.poll(edit self, thread: Thread) -> Step<P> fails Refusal {
     }
   }
 
-  // An interrupted wait first runs all of the thread's user procedures.
-  claim if succeeds and result is :wake(:interrupted) { @pending(thread, :user).size == 0 }
+  // An interrupted wait's batch is the user procedures that are queued as the first one starts. The
+  // wait ends only once it has begun a batch and run all of it.
+  claim every other: Thread {
+    before = (old self).batch_left(other)
+    if succeeds and other == thread and result is :run(call) and call.level == :user {
+      @batch_left(other) is some(left)
+        and left + 1 == (before else (old self).pending(other, :user).size)
+    } else if succeeds and other == thread and result is :wake(:interrupted) {
+      before == 0 and @batch_left(other) is none
+    } else {
+      @batch_left(other) == before
+    }
+  }
 
   // A wait ends only by waking its own thread, with the outcome that it was given.
   claim every wait: Wait {
@@ -763,6 +787,7 @@ pub fn Dispatcher.poll(edit self, thread: Thread) -> Step<P> fails Refusal {
     :start(level) => :run(@start(slot, level))
     :wake(outcome) => {
       @threads[slot].context.end_wait()
+      if outcome == :interrupted { @threads[slot].batch_left = none }
       @log(slot, :woke(outcome))
       :wake(outcome)
     }
@@ -816,6 +841,11 @@ fn Dispatcher.start(edit self, slot: u32, level: Privilege) -> Delivery<P> {
   proved require slot < @threads.size and @threads[slot].can_deliver(level)
   proved require not @ready.has(slot)
 
+  edit state = @threads[slot]
+  if level == :user {
+    state.batch_left = (state.batch_left else state.queue(:user).size) - 1
+  }
+
   delivery = @dequeue(slot, level)
   if @threads[slot].context.sleep() is not none { @log(slot, :borrowed) }
   @log(slot, :started(delivery.id, level, delivery.delay))
@@ -825,7 +855,7 @@ fn Dispatcher.start(edit self, slot: u32, level: Privilege) -> Delivery<P> {
 
 fn Dispatcher.discard(edit self, slot: u32, level: Privilege) -> Delivery<P> {
   proved require slot < @threads.size and not @threads[slot].queue(level).is_empty()
-  proved require not @ready.has(slot)
+  proved require @threads[slot].has_exited and not @ready.has(slot)
 
   delivery = @dequeue(slot, level)
   @log(slot, :discarded(delivery.id, level, delivery.delay))
@@ -835,6 +865,9 @@ fn Dispatcher.discard(edit self, slot: u32, level: Privilege) -> Delivery<P> {
 fn Dispatcher.dequeue(edit self, slot: u32, level: Privilege) -> Delivery<P> {
   proved require slot < @threads.size and not @threads[slot].queue(level).is_empty()
   proved require not @ready.has(slot)
+  proved require if level == :user and not @threads[slot].has_exited {
+    @threads[slot].batch_left is some(left) and left < @threads[slot].queue(:user).size
+  }
 
   spec target = Target { thread_slot: slot, level }
   prove @pool.is_queue_of(target, @threads[slot].queue(level))
@@ -958,6 +991,11 @@ pub spec fn Dispatcher.heeds_users(self) -> Bool {
 // The thread's procedures of that level that are queued and haven't been handed out, oldest first.
 pub spec fn Dispatcher.pending(self, thread: Thread, level: Privilege) -> [Queued<P>] {
   if @has(thread) { @pool.queued(Target { thread_slot: thread.slot, level }) } else { [] }
+}
+
+// How many more user procedures the thread's interrupted wait will start, once it has started one.
+pub spec fn Dispatcher.batch_left(self, thread: Thread) -> Int? {
+  if @has(thread) and @threads[thread.slot].batch_left is some(left) { Int(left) } else { none }
 }
 
 // Whether this dispatcher has set a record aside under that reservation, for any thread and level.

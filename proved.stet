@@ -57,9 +57,16 @@ pub type Host {
 
 spec fn Host.is_sound(self) -> Bool {
   @queued == @handed_out + @kernel.pending(@thread, @level).map(waiting => waiting.procedure)
+    and @is_in_batch == (@kernel.batch_left(@thread) is not none)
+    and @users_let_in
+      == @users_run + @pending_users().first_items(@kernel.batch_left(@thread) else 0)
     and @kernel.is_on_time()
     and @kernel.heeds_users()
     and @kernel.tracks(@thread)
+}
+
+spec fn Host.pending_users(self) -> [Int] {
+  @kernel.pending(@thread, :user).map(waiting => waiting.procedure)
 }
 
 // Makes any calls on a new dispatcher, while it watches any one thread and level.
@@ -139,7 +146,7 @@ fn Host.queue(edit self, take reservation: Reservation, procedure: Int) {
 }
 
 fn Host.poll(edit self, thread: Thread) {
-  spec users = @kernel.pending(@thread, :user).map(waiting => waiting.procedure)
+  spec users = @pending_users()
   step = @kernel.poll(thread)
   if thread != @thread { return }
 

@@ -31,11 +31,11 @@ type Record<P: Owned> {
 const no_id = ProcedureId(0)
 
 // `last` means nothing while the queue is empty.
-pub type Queue { first: u32? = none, last: u32 = 0 }
+pub type Queue { first: u32? = none, last: u32 = 0, pub readonly size: u32 = 0 }
 
 pub fn Queue.new() -> Queue { Queue {} }
 
-pub fn Queue.is_empty(self) -> Bool { @first is none }
+pub fn Queue.is_empty(self) -> Bool { @size == 0 }
 
 pub type Pool<P: Owned> {
   // The number of the dispatcher that owns the pool.
@@ -186,12 +186,16 @@ pub fn Pool.push(
     queued: @queued(target) + [Queued<P> { id: reservation.id, queued_at: now, procedure }],
   }
 
+  // The size can't overflow, since no record is in the line twice.
+  proof pigeonhole_in_range(line.slots, each => each, 0, @records.size)
+
   @lines = proof_only(@lines.with_item_at(line_index(target), line))
   @records[slot].procedure = procedure
   @records[slot].queued_at = now
 
   if queue.is_empty() { queue.first = slot } else { @records[queue.last].next = slot }
   queue.last = slot
+  queue.size += 1
 }
 
 // Takes the oldest procedure out of the queue, and frees its record.
@@ -220,6 +224,7 @@ pub fn Pool.pop(edit self, edit queue: Queue, now: Ticks) -> Delivery<P> {
   slot = queue.first else never
   edit record = @records[slot]
   queue.first = record.next.take()
+  queue.size -= 1
   delivery = Delivery {
     id: record.id,
     level: record.target.level,
@@ -293,14 +298,15 @@ pub spec fn Pool.records_of(self, thread_slot: Int) -> Int {
   @records.count(record => record.id != no_id and record.target.thread_slot == thread_slot)
 }
 
-// Whether the queue has the two ends of the target's procedures.
+// Whether the queue has the size and the two ends of the target's procedures.
 pub spec fn Pool.is_queue_of(self, target: Target, queue: Queue) -> Bool {
   line = @line(target).slots
-  if line.size == 0 {
-    queue.first is none
-  } else {
-    queue.first == line[0] and queue.last == line[line.size - 1]
-  }
+  queue.size == line.size
+    and if line.size == 0 {
+      queue.first is none
+    } else {
+      queue.first == line[0] and queue.last == line[line.size - 1]
+    }
 }
 
 // The target of the procedure that's first in the queue.

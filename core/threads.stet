@@ -12,14 +12,20 @@ pub data ThreadState {
   // Counts those that are reserved as well as those that are queued.
   records: u32 = 0,
   has_exited: Bool = false,
+
+  // An interrupted wait runs one batch of user procedures: those that are queued when the first of
+  // them starts. From then until the wait ends, this is how many of them are yet to start.
+  batch_left: u32? = none,
 }
 
 pub fn ThreadState.queue(self, level: Privilege) -> edit Queue { @queues[Int(level) - 1] }
 
 // What would hold off a procedure that was queued now. Nothing holds off a discard, and a user
-// procedure that's invited interrupts the wait by itself.
+// procedure that's invited interrupts the wait by itself. One that misses the batch needs another
+// wait.
 pub fn ThreadState.hold(self, level: Privilege) -> Hold? {
   hold = @context.hold(level)
+  if hold is none and level == :user and @batch_left is not none { return :needs_wait }
   if @has_exited or (hold == :needs_wait and @context.invites_user()) { none } else { hold }
 }
 
@@ -45,6 +51,7 @@ pub fn ThreadState.due(self) -> Due? {
   if @has_exited { return @cleanup_due() }
 
   for level in highest_first {
+    if level == :user and @batch_left == 0 { continue }
     if not @queue(level).is_empty() and @context.can_start(level) { return :start(level) }
   }
 
@@ -73,5 +80,8 @@ pub spec fn ThreadState.has_work(self) -> Bool {
 }
 
 pub spec fn ThreadState.can_deliver(self, level: Privilege) -> Bool {
-  not @has_exited and not @queue(level).is_empty() and context.may_interrupt(level, @context.top())
+  not @has_exited
+    and not @queue(level).is_empty()
+    and context.may_interrupt(level, @context.top())
+    and (level != :user or @batch_left != 0)
 }

@@ -20,6 +20,19 @@ spec fn exits_are_clean(threads: [ThreadState]) -> Bool {
   }
 }
 
+// Only an interrupted wait has a batch, and what's left of that is still queued. Until its batch
+// begins, the wait has a user procedure to begin it with.
+spec fn batches_agree(threads: [ThreadState]) -> Bool {
+  every state in threads {
+    is_interrupted = state.context.frames[0].wait?.outcome == :interrupted
+    if state.batch_left is some(left) {
+      is_interrupted and left <= state.queue(:user).size
+    } else {
+      not is_interrupted or not state.queue(:user).is_empty()
+    }
+  }
+}
+
 // Each deadline in the heap is the one recorded in a wait that has no outcome yet.
 spec fn deadlines_agree(threads: [ThreadState], deadlines: Deadlines) -> Bool {
   every slot, state in threads {
