@@ -9,6 +9,7 @@ const procedure_count = 3_000_000
 fn main() {
   time("procedures that borrow one sleeping thread", procedure_count, borrow_one_thread)
   time("procedures queued at once over many threads", procedure_count, deliver_backlog)
+  time("user procedures that each queue another", procedure_count, requeue_batch)
   time("procedures discarded from one thread", procedure_count, discard_backlog)
   time("timeouts among many sleeping threads", 10 * thread_count, time_out_waits)
   time("signals among many sleeping threads", 10 * thread_count, signal_waits)
@@ -59,6 +60,25 @@ fn deliver_backlog(count: u32) {
   }
 
   verify(received == sent and kernel.free_records() == count, "a procedure was lost")
+}
+
+// The queue never gets shorter, but each of two waits still ends after half of the procedures.
+fn requeue_batch(count: u32) {
+  batch_size = count / 2
+  var kernel = Dispatcher<Int>.new(max_threads: 1, max_records: batch_size)
+  thread = kernel.spawn()
+  for number in 0..batch_size { send(edit kernel, thread, :user, number) }
+  for round in 0..2 {
+    _ = kernel.wait(thread, is_interruptible: true)
+    for number in round * batch_size..(round + 1) * batch_size {
+      :run(call) = kernel.poll(thread) else panic("a procedure in the batch didn't start")
+      verify(call.procedure == number, "a procedure ran out of order")
+      send(edit kernel, thread, :user, number + batch_size)
+      kernel.finish(thread, call.id)
+    }
+
+    verify(kernel.poll(thread) is :wake(:interrupted), "a wait outlasted its batch")
+  }
 }
 
 fn discard_backlog(count: u32) {
