@@ -4,14 +4,16 @@
 None.
 
 ## Rules that must always hold
-1. A procedure that I queue runs once, or is handed back to me once as discarded. Never both, and never neither.
+1. Each procedure that I hand over comes back just once: to run, as discarded, or from `cancel` or `rearm`.
 2. My thread's procedures of one level run, or are discarded, in the order that they were queued.
 3. My procedure is never interrupted by one of the same or lower privilege.
 4. Nothing starts in my thread that its level or its regions hold off, and a user procedure starts only in a wait that asked for it.
 5. Borrowing my sleeping thread never moves its deadline or loses its wakeup.
 6. Once my request has its record, completing it can't fail or need memory.
 7. A handle from a dispatcher with another number never changes anything in mine.
-8. An interrupted wait runs every user procedure that was queued when the first one started, and no other.
+8. An interrupted wait runs every user procedure that was queued when the first one started, unless I cancel it, and no other.
+9. My timer never runs early or drifts, and each tick is reported once, unless the timer ends first.
+10. A repeating timer holds just one record until it's over, and nothing else can take it.
 
 ## Other rules
 - A wait whose deadline has already been reached times out at once, unless it lets in a user procedure that's already queued.
@@ -24,3 +26,9 @@ None.
 - A procedure may carry a reservation, so dropping one is the host's mistake and not a compile error.
 - `next_ready` takes a thread out of line, so the host has to poll each one that it returns.
 - `exit` is refused in a wait or a procedure. To end such a thread, the host signals the wait and lets the thread's own code exit.
+- A timer's procedure that's discarded still names its timer, which is over by then.
+- A repeating timer is idle from when its procedure is handed out, so it can be rearmed while that's running.
+- `ticks` is a `u64`, since a timer that's set for 0, every 1, has 2^63 ticks.
+- A timer whose next tick never comes can still be rearmed. It keeps the procedure until it's canceled or its thread exits.
+- `cancel` traces only "cancel", with no "release". A `cancel` or `rearm` that changes nothing isn't traced.
+- If canceling empties the queue before an interrupted wait has started a user procedure, one that's queued before the thread wakes still runs in that wait.
