@@ -32,6 +32,7 @@ pub type Refusal = refusal.Refusal
 pub type Region = levels.Region
 pub type Reservation = records.Reservation
 pub type Ticks = ticks.Ticks
+pub type Timer = records.Timer
 pub type Trace = tracing.Trace
 
 // Names a thread of one dispatcher. Ids count up from 1 and aren't reused.
@@ -90,15 +91,15 @@ pub unique type Dispatcher<P: Owned> {
   claim @pool.dispatcher == @number and pool_agrees(@threads, @pool)
   claim deadlines_agree(@threads, @deadlines)
   claim every target: Target {
-    every waiting in @pool.queued(target) { waiting.queued_at <= @now }
+    every waiting in @pool.queued(target) { waiting.due_at <= @now }
   }
 
   claim every pub method {
     if fails { identical(self, old self) }
   }
 
-  // Only `queue` adds a procedure, and only `poll` takes one out.
-  claim every pub method except [queue, poll] {
+  // Only `queue` and timers add a procedure, and only `poll` takes one out.
+  claim every pub method except [queue, set_timer, advance_to, poll] {
     every other: Thread {
       every level: Privilege {
         identical(@pending(other, level), (old self).pending(other, level))
@@ -107,7 +108,9 @@ pub unique type Dispatcher<P: Owned> {
   }
 
   // A reservation stays good, for the same thread and level, until it's used.
-  claim every pub method except [queue, release] { keeps_reservations(old self, self, none) }
+  claim every pub method except [queue, release, set_timer] {
+    keeps_reservations(old self, self, none)
+  }
 
   // No record is used up but by a request, so the room that was asked for doesn't leak away.
   claim every pub method except [reserve, release, poll] {
@@ -139,7 +142,7 @@ pub unique type Dispatcher<P: Owned> {
   }
 
   // The other calls leave every wait just as it is.
-  claim every pub method except [wait, signal, advance_to, queue, poll] {
+  claim every pub method except [wait, signal, advance_to, queue, set_timer, poll] {
     every other: Wait { @state_of(other) == (old self).state_of(other) }
   }
 
@@ -337,7 +340,7 @@ pub fn Dispatcher.queue(edit self, take reservation: Reservation, take procedure
       if (old self).is_reserved_for(reservation, thread, level) {
         identical(
           @pending(thread, level),
-          before + [Queued<P> { id: reservation.id, queued_at: @now, procedure }],
+          before + [Queued<P> { id: reservation.id, due_at: @now, procedure }],
         )
       } else {
         identical(@pending(thread, level), before)
@@ -383,6 +386,32 @@ pub fn Dispatcher.release(edit self, take reservation: Reservation) {
 }
 
 pub fn Dispatcher.free_records(self) -> Int { @pool.free_count }
+
+// Timers
+
+// Arms a timer, which queues the procedure when the clock reaches `at`, or at once if it has.
+pub fn Dispatcher.set_timer(
+  edit self,
+  take reservation: Reservation,
+  take procedure: P,
+  at: Ticks,
+) -> Timer {
+  claim never allocates
+
+  slot = @pool.target(reservation).thread_slot
+  @log(slot, :timer_set(reservation.id, at))
+  timer = @pool.set_timer(reservation, procedure, at)
+  if @pool.is_due(timer, @now) { @queue_timer(timer) }
+  timer
+}
+
+fn Dispatcher.queue_timer(edit self, timer: Timer) {
+  Target { thread_slot: slot, level } = @pool.timer_target(timer)
+  @log(slot, :queued(timer.id, level, @threads[slot].hold(level)))
+  @pool.push_timer(edit @threads[slot].queue(level), timer)
+  if level == :user { @interrupt_if_invited(slot) }
+  @mark_if_ready(slot)
+}
 
 // Levels and regions. These calls apply to the code that's running in the thread, which is its
 // innermost procedure if it has one.
@@ -524,7 +553,8 @@ pub fn Dispatcher.signal(edit self, wait: Wait) -> Bool {
   true
 }
 
-// Sets the clock, and times out each wait whose deadline it reaches, earliest first.
+// Sets the clock, queues each timer that comes due, and times out each wait whose deadline it
+// reaches. They go earliest first, and at equal times the timers do, in the order last armed.
 pub fn Dispatcher.advance_to(edit self, time: Ticks) fails Refusal {
   claim never allocates
 
@@ -541,16 +571,17 @@ pub fn Dispatcher.advance_to(edit self, time: Ticks) fails Refusal {
 
   if time < @now { fail :time_reversed }
   @now = time
-  while @deadlines.pop_expired(time) is some(key) {
-    decreases @deadlines.size()
-    invariant every slot, was in old @threads { only_timed_out(was, @threads[slot]) }
-    invariant if (old self).is_on_time() { deadlines_are_set(@threads, @deadlines) }
-
-    @settle(u32(key / waits_per_thread), key % waits_per_thread, :timed_out)
+  loop {
+    if @pool.first_due(min(@deadlines.earliest() else time, time)) is some(timer) {
+      @queue_timer(timer)
+    } else {
+      key = @deadlines.pop_expired(time) else break
+      @settle(u32(key / waits_per_thread), key % waits_per_thread, :timed_out)
+    }
   }
 }
 
-// When the next wait will time out, for a host that sets a one-shot timer.
+// When the next wait will time out or the next armed timer is due, for a host with no steady tick.
 pub fn Dispatcher.next_deadline(self) -> Ticks? {
   // A timer that's set for then is late for no wait, and isn't in the past.
   claim if @is_on_time() {
@@ -577,7 +608,8 @@ pub fn Dispatcher.next_deadline(self) -> Ticks? {
     @threads[key / waits_per_thread].context.frames[key % waits_per_thread].wait?.deadline == first
   }
 
-  @deadlines.earliest()
+  deadline = @deadlines.earliest() else return @pool.next_tick()
+  min(deadline, @pool.next_tick() else deadline)
 }
 
 fn Dispatcher.interrupt_if_invited(edit self, slot: u32) {
@@ -705,7 +737,7 @@ pub fn Dispatcher.poll(edit self, thread: Thread) -> Step<P> fails Refusal {
   claim if succeeds and result is :run(call) | :discard(call) {
     (old self).pending(thread, call.level).first() is some(oldest)
       and call.id == oldest.id
-      and call.delay == @now - oldest.queued_at
+      and call.delay == @now - oldest.due_at
       and identical(call.procedure, oldest.procedure)
   }
 
@@ -873,7 +905,8 @@ fn Dispatcher.dequeue(edit self, slot: u32, level: Privilege) -> Delivery<P> {
   prove @pool.is_queue_of(target, @threads[slot].queue(level))
   prove @pool.first_target(@threads[slot].queue(level)) == target
   @threads[slot].records -= 1
-  @pool.pop(edit @threads[slot].queue(level), @now)
+  is_discard = @threads[slot].has_exited
+  @pool.pop(edit @threads[slot].queue(level), @now, is_discard)
 }
 
 fn Dispatcher.retire(edit self, slot: u32) {

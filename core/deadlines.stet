@@ -1,6 +1,5 @@
-// The deadlines of the waits in progress, in a binary heap that knows where each one is. A wait
-// that ends early takes its deadline out, so the heap never needs more room than one entry for each
-// key.
+// The deadlines of waits or of timers, in a binary heap that knows where each one is. One that ends
+// early takes its deadline out, so the heap never needs more room than one entry for each key.
 
 import ./ticks { Ticks }
 
@@ -86,10 +85,15 @@ pub fn Deadlines.pop_expired(edit self, now: Ticks) -> Size? {
   claim every other: Int { result == other or @get(other) == (old self).get(other) }
   claim @size() == (old self).size() - Int(result is not none)
 
-  if (try @earliest()) > now { return none }
-  key = @tree.entries[0].key
+  key = try @first_expired(now)
   @remove(key)
   key
+}
+
+// The key of the earliest deadline, if that has been reached.
+pub fn Deadlines.first_expired(self, now: Ticks) -> Size? {
+  if (try @earliest()) > now { return none }
+  @tree.entries[0].key
 }
 
 // Moves the hole down to a leaf, and returns where that is. `loose` is the key that will fill it.

@@ -1,8 +1,12 @@
 // A fixed pool of procedure records, and queues that are linked through those records. Only
-// `Pool.new` allocates, and every other call takes constant time.
+// `Pool.new` allocates, and every other call takes constant time, or O(log n) for a timer.
+
+part timers
 
 import ./context { ProcedureId }
+import ./deadlines { Deadlines }
 import ./levels { Privilege }
+import ./schedule { Schedule }
 import ./ticks { Ticks }
 
 // The right to queue one procedure. It can't be copied, so a request can't be completed twice.
@@ -12,20 +16,33 @@ pub unique type Reservation { dispatcher: Int, slot: u32, pub readonly id: Proce
 // Where a record's procedure is to run.
 pub data Target { thread_slot: u32, level: Privilege }
 
-// A procedure that has left its queue, after `delay` ticks there.
-pub data Delivery<P: Owned> { id: ProcedureId, level: Privilege, delay: Ticks, procedure: P }
+// A procedure that has left its queue.
+pub data Delivery<P: Owned> {
+  id: ProcedureId,
+  level: Privilege,
+
+  // The time since it was queued, or since its timer was due if that's longer.
+  delay: Ticks,
+  procedure: P,
+  timer: Timer? = none,
+
+  // How many of the timer's ticks this run reports. It's 0 for a discard or a plain procedure.
+  ticks: u64 = 0,
+}
 
 // A procedure that's in a queue, as the claims see it.
-pub spec data Queued<P: Owned> { id: ProcedureId, queued_at: Ticks, procedure: P }
+pub spec data Queued<P: Owned> { id: ProcedureId, due_at: Ticks, procedure: P }
 
 // A record is free if it has no id, reserved if it has just an id, and queued if it has a procedure
-// too. `next` links it into the free list or its queue.
+// too. A timer's record goes by its `stage` instead. `next` links it into the free list or its
+// queue.
 type Record<P: Owned> {
   next: u32?,
   id: ProcedureId = no_id,
   target: Target = Target { thread_slot: 0, level: :user },
-  queued_at: Ticks = 0,
+  due_at: Ticks = 0,
   procedure: P? = none,
+  stage: Stage? = none,
 }
 
 const no_id = ProcedureId(0)
@@ -44,6 +61,10 @@ pub type Pool<P: Owned> {
   first_free: u32?,
   pub readonly free_count: u32,
   pub readonly last_id: ProcedureId = no_id,
+
+  // These go by a timer's slot. They're kept out of the records so that those stay small.
+  schedules: List<Schedule>,
+  alarms: Deadlines,
 
   // What the links stand for: the slots in the free list, and a line for every possible target.
   free_slots: ProofOnly<List<Int>>,
@@ -83,6 +104,8 @@ pub fn Pool.new(capacity: u32, dispatcher: Int) -> Pool<P> {
     records: List.filled_by(capacity, slot => Record<P> { next: link_to(slot + 1, capacity) }),
     first_free: link_to(0, capacity),
     free_count: capacity,
+    schedules: List.filled(capacity, Schedule {}),
+    alarms: Deadlines.new(capacity),
     free_slots: proof_only(range_list(0, capacity)),
     lines: proof_only(range_list(0, line_count).map(_ => Line<P> {})),
   }
@@ -134,7 +157,8 @@ pub fn Pool.target(self, reservation: Reservation) -> Target {
   if reservation.dispatcher == @dispatcher
       and @records.get(reservation.slot) is some(record)
       and record.id == reservation.id
-      and record.procedure is none {
+      and record.procedure is none
+      and record.stage is none {
     return record.target
   }
 
@@ -171,7 +195,7 @@ pub fn Pool.push(
     and @is_queue_of(target, queue)
     and identical(
       @queued(target),
-      (old self).queued(target) + [Queued<P> { id: reservation.id, queued_at: now, procedure }],
+      (old self).queued(target) + [Queued<P> { id: reservation.id, due_at: now, procedure }],
     )
     and keeps_queues(old self, self, target)
   claim @reserved_for(reservation) is none
@@ -179,19 +203,24 @@ pub fn Pool.push(
   claim every slot: u32 { @records_of(slot) == (old self).records_of(slot) }
   claim keeps_reservations(old self, self, reservation.id)
 
-  slot = reservation.slot
+  @link(edit queue, reservation.slot, procedure, now)
+}
+
+fn Pool.link(edit self, edit queue: Queue, slot: u32, take procedure: P, due_at: Ticks) {
   spec target = @records[slot].target
   spec line = Line<P> {
     slots: @line(target).slots + [Int(slot)],
-    queued: @queued(target) + [Queued<P> { id: reservation.id, queued_at: now, procedure }],
+    queued: @queued(target) + [Queued<P> { id: @records[slot].id, due_at, procedure }],
   }
 
   // The size can't overflow, since no record is in the line twice.
   proof pigeonhole_in_range(line.slots, each => each, 0, @records.size)
 
   @lines = proof_only(@lines.with_item_at(line_index(target), line))
-  @records[slot].procedure = procedure
-  @records[slot].queued_at = now
+  edit record = @records[slot]
+  record.procedure = procedure
+  record.due_at = due_at
+  if record.stage is not none { record.stage = :queued }
 
   if queue.is_empty() { queue.first = slot } else { @records[queue.last].next = slot }
   queue.last = slot
@@ -199,15 +228,15 @@ pub fn Pool.push(
 }
 
 // Takes the oldest procedure out of the queue, and frees its record.
-pub fn Pool.pop(edit self, edit queue: Queue, now: Ticks) -> Delivery<P> {
+pub fn Pool.pop(edit self, edit queue: Queue, now: Ticks, is_discard: Bool = false) -> Delivery<P> {
   spec target = (old self).first_target(old queue)
 
   proved require @is_queue_of(target, queue) and not queue.is_empty()
-  proved require every waiting in @queued(target) { waiting.queued_at <= now }
+  proved require every waiting in @queued(target) { waiting.due_at <= now }
   claim @is_queue_of(target, queue) and result.level == target.level
   claim (old self).queued(target).first() is some(oldest)
     and result.id == oldest.id
-    and result.delay == now - oldest.queued_at
+    and result.delay == now - oldest.due_at
     and identical(result.procedure, oldest.procedure)
     and identical(@queued(target), (old self).queued(target)[1..])
   claim keeps_queues(old self, self, target)
@@ -225,14 +254,23 @@ pub fn Pool.pop(edit self, edit queue: Queue, now: Ticks) -> Delivery<P> {
   edit record = @records[slot]
   queue.first = record.next.take()
   queue.size -= 1
-  delivery = Delivery {
+  var delivery = Delivery {
     id: record.id,
     level: record.target.level,
-    delay: now - record.queued_at,
+    delay: now - record.due_at,
     procedure: record.procedure.take() else never,
   }
 
-  @free(slot)
+  if record.stage is none {
+    @free(slot)
+    return delivery
+  }
+
+  record.stage = :idle
+  timer = @timer_in(slot)
+  delivery.timer = timer
+  if not is_discard { delivery.ticks = 1 }
+  @end_timer(timer)
   delivery
 }
 
@@ -276,7 +314,7 @@ spec fn is_line<P: Owned>(records: [Record<P>], target: Target, line: Line<P>) -
       record.id != no_id
         and record.target == target
         and record.id == line.queued[i].id
-        and record.queued_at == line.queued[i].queued_at
+        and record.due_at == line.queued[i].due_at
         and identical(record.procedure, some(line.queued[i].procedure))
     }
 }
@@ -290,7 +328,8 @@ pub spec fn Pool.queued(self, target: Target) -> [Queued<P>] { @line(target).que
 pub spec fn Pool.reserved_for(self, reservation: Reservation) -> Target? {
   if reservation.dispatcher != @dispatcher { return none }
   record = try @records.get(reservation.slot)
-  if record.id == reservation.id and record.procedure is none { record.target } else { none }
+  is_reserved = record.procedure is none and record.stage is none
+  if record.id == reservation.id and is_reserved { record.target } else { none }
 }
 
 // How many records are reserved or queued for the thread in that slot.

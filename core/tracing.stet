@@ -13,9 +13,10 @@ pub type EventKind =
   | reserved(ProcedureId, Privilege)
   | released(ProcedureId)
   | queued(ProcedureId, Privilege, Hold?)
-  | started(ProcedureId, Privilege, Ticks)  // With its time in the queue.
+  | started(ProcedureId, Privilege, Ticks)  // With its delay.
   | finished(ProcedureId)
-  | discarded(ProcedureId, Privilege, Ticks)  // With its time in the queue.
+  | discarded(ProcedureId, Privilege, Ticks)  // With its delay.
+  | timer_set(ProcedureId, Ticks)             // With its first tick.
   | level_set(Level)
   | entered(Region)
   | left(Region)
@@ -113,6 +114,7 @@ fn describe(kind: EventKind) -> Text {
     :started(id, level, delay) => "start {level} #{Int(id)}, delayed {delay}"
     :finished(id) => "finish #{Int(id)}"
     :discarded(id, level, delay) => "discard {level} #{Int(id)}, delayed {delay}"
+    :timer_set(id, at) => "set timer #{Int(id)} for {at}"
     :level_set(level) => "set level to {level}"
     :entered(region) => "enter {region} region"
     :left(region) => "leave {region} region"

@@ -1,11 +1,33 @@
-import apc { Dispatcher, Privilege, ProcedureId, Thread }
+import apc { Dispatcher, Privilege, ProcedureId, Thread, Ticks, Timer }
 
 // In these tests, a procedure is just its name.
 pub fn new_kernel() -> Dispatcher<Text> { Dispatcher<Text>.new(max_threads: 3, max_records: 8) }
 
+pub fn traced_kernel(max_records: u32 = 8) -> Dispatcher<Text> {
+  Dispatcher<Text>.new(max_threads: 3, max_records, max_events: 100)
+}
+
 pub fn send(edit kernel: Dispatcher<Text>, thread: Thread, level: Privilege, name: Str) {
   reservation = kernel.reserve(thread, level)
   kernel.queue(reservation, name)
+}
+
+pub fn set(
+  edit kernel: Dispatcher<Text>,
+  thread: Thread,
+  level: Privilege,
+  name: Str,
+  at: Ticks,
+) -> Timer {
+  reservation = kernel.reserve(thread, level)
+  kernel.set_timer(reservation, name, at)
+}
+
+// Runs the thread's next procedure to its end, and returns its name, its delay and its ticks.
+pub fn run(edit kernel: Dispatcher<Text>, thread: Thread) -> (Text, Ticks, u64) {
+  :run(call) = kernel.poll(thread) else panic("nothing started")
+  kernel.finish(thread, call.id)
+  (call.procedure, call.delay, call.ticks)
 }
 
 // Starts the thread's next procedure, which has to have this name, and leaves it running.

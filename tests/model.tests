@@ -6,7 +6,17 @@ const user = 1
 const kernel = 3
 const level_names: [Str; 4] = ["normal", "user", "service", "kernel"]
 
-pub data Request { id: Int, thread: Int, level: Int, queued_at: Int = 0 }
+pub data Request {
+  id: Int,
+  thread: Int,
+  level: Int,
+  procedure: Int = 0,
+  due_at: Int = 0,
+  is_timer: Bool = false,
+}
+
+// A timer that isn't over. It has a request while it's armed and not yet queued.
+pub data ModelTimer { id: Int, thread: Int, at: Int, armed: Request? = none }
 
 pub data Sleep {
   thread: Int,
@@ -40,6 +50,9 @@ pub data Model {
   reserved: List<Request> = [],
   queued: List<Request> = [],
   sleeps: List<Sleep> = [],
+
+  // In the order last armed.
+  timers: List<ModelTimer> = [],
   lines: List<Text> = [],
 
   // The threads that have work, starting with the one that has waited longest to be polled for it.
@@ -64,18 +77,35 @@ pub fn Model.exit(edit self, thread: Int) -> Text {
 
 pub fn Model.reserve(edit self, thread: Int, level: Int) -> Text {
   if @why_dead(thread) is some(why) { return why }
-  if @reserved.size + @queued.size == @max_records { return "out_of_records" }
+  if @records().size == @max_records { return "out_of_records" }
   @requests_made += 1
   @reserved.push(Request { id: @requests_made, thread, level })
   @log(thread, "reserve {level_names[level]} #{@requests_made}")
   "{@requests_made}"
 }
 
-pub fn Model.queue(edit self, position: Int) {
-  request = @reserved.remove(position)
-  @queued.push(Request { ..request, queued_at: @now })
+pub fn Model.queue(edit self, position: Int, procedure: Int) {
+  @enqueue(Request { ..@reserved.remove(position), procedure, due_at: @now })
+}
+
+fn Model.enqueue(edit self, request: Request) {
+  @queued.push(request)
   @log(request.thread, "queue {describe(request)}{@why_held(request)}")
-  @decide_sleeps()
+  @interrupt_sleeps()
+  @update_ready()
+}
+
+pub fn Model.set_timer(edit self, position: Int, procedure: Int, at: Int) {
+  request = Request { ..@reserved.remove(position), procedure, is_timer: true }
+  @log(request.thread, "set timer #{request.id} for {at}")
+  @timers.push(ModelTimer { id: request.id, thread: request.thread, at, armed: request })
+  @catch_up()
+}
+
+fn Model.queue_timer(edit self, position: Int) {
+  edit timer = @timers[position]
+  request = timer.armed.take() else return
+  @enqueue(Request { ..request, due_at: timer.at })
 }
 
 pub fn Model.release(edit self, position: Int) {
@@ -111,7 +141,8 @@ pub fn Model.wait(edit self, thread: Int, deadline: Int?, opts_in: Bool) -> Text
   @sleeps.push(Sleep { thread, depth: @thread(thread).stack.size - 1, deadline, permits_user })
   @log(thread, "wait {until(deadline)}{if opts_in { ", interruptible" } else { "" }}")
   @top(thread).sleep = @sleeps.size - 1
-  @decide_sleeps()
+  @interrupt_sleeps()
+  @catch_up()
   "ok"
 }
 
@@ -123,7 +154,7 @@ pub fn Model.signal(edit self, sleep: Int) -> Bool {
 
 pub fn Model.advance_to(edit self, time: Int) {
   @now = time
-  @decide_sleeps()
+  @catch_up()
 }
 
 pub fn Model.next_ready(edit self) -> Int? {
@@ -154,8 +185,11 @@ pub fn Model.poll(edit self, thread: Int) -> Text {
     }
 
     @queued.retain(other => other.id != request.id)
-    details = "{request.id} at level {request.level} after {@now - request.queued_at}"
-    line = "{describe(request)}, delayed {@now - request.queued_at}"
+    ticks = @report_ticks(request)
+    details = "{request.procedure} as {request.id} at level {request.level}"
+      + " after {@now - request.due_at} for {if request.is_timer { "timer" } else { "none" }}"
+      + " with ticks={ticks}"
+    line = "{describe(request)}, delayed {@now - request.due_at}"
     if @thread(thread).has_exited {
       @log(thread, "discard {line}")
       return "discard {details}"
@@ -179,6 +213,11 @@ pub fn Model.poll(edit self, thread: Int) -> Text {
   "gone"
 }
 
+fn Model.report_ticks(edit self, request: Request) -> Int {
+  @timers.retain(timer => timer.id != request.id)
+  Int(request.is_timer and not @thread(request.thread).has_exited)
+}
+
 pub fn Model.finish(edit self, thread: Int, id: Int) -> Text {
   if @why_dead(thread) is some(why) { return why }
   top = @top(thread)
@@ -198,11 +237,32 @@ pub fn Model.has_work(self, thread: Int) -> Bool {
 }
 
 pub fn Model.records_of(self, thread: Int) -> Int {
-  (@reserved + @queued).count(request => request.thread == thread)
+  @records().count((_, owner) => owner == thread)
 }
 
-pub fn Model.next_deadline(self) -> Int? {
-  @sleeps.filter_map(sleep => if sleep.outcome is none { sleep.deadline } else { none }).min()
+// The thread that each record in use is for, by its id.
+pub fn Model.records(self) -> Map<Int, Int> {
+  var records = Map.of(@reserved + @queued, request => (request.id, request.thread))
+  for timer in @timers { records[timer.id] = timer.thread }
+  records
+}
+
+pub fn Model.next_deadline(self) -> Int? { (try @agenda().first()).0 }
+
+// All that's waiting for the clock, in order: its time, whether it's a wait, and its position.
+fn Model.agenda(self) -> List<(Int, Bool, Int)> {
+  var agenda = List<(Int, Bool, Int)>()
+  for position, timer in @timers {
+    if timer.armed is not none { agenda.push((timer.at, false, position)) }
+  }
+
+  for position, sleep in @sleeps {
+    if sleep.outcome is none and sleep.deadline is some(time) {
+      agenda.push((time, true, position))
+    }
+  }
+
+  agenda.sorted()
 }
 
 fn Model.next_request(self, thread: Int) -> Request? {
@@ -235,23 +295,19 @@ fn Model.allows(self, thread: Int, level: Int) -> Bool {
   })
 }
 
-fn Model.decide_sleeps(edit self) {
+fn Model.interrupt_sleeps(edit self) {
   for request in copy @queued {
     sleep = @thread(request.thread).stack[0].sleep else continue
     if request.level == user and @sleeps[sleep].permits_user and @sleeps[sleep].outcome is none {
       @settle(sleep, "interrupted")
     }
   }
+}
 
-  // The earliest deadline goes first, and then the wait that began first.
-  var overdue = List<(Int, Int)>()
-  for number, sleep in @sleeps {
-    if sleep.outcome is none and sleep.deadline is some(deadline) and deadline <= @now {
-      overdue.push((deadline, number))
-    }
+fn Model.catch_up(edit self) {
+  while @agenda().first() is some((time, is_wait, position)) and time <= @now {
+    if is_wait { @settle(position, "timed_out") } else { @queue_timer(position) }
   }
-
-  for (_, number) in overdue.sorted() { @settle(number, "timed_out") }
 }
 
 fn Model.settle(edit self, sleep: Int, outcome: Str) {

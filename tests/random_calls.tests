@@ -2,7 +2,7 @@
 
 import apc {
   Delivery, Dispatcher, Hold, Level, Privilege, ProcedureId, Refusal, Region, Reservation, Status,
-  Thread, Wait,
+  Thread, Timer, Wait,
 }
 import random
 import ./model { Model }
@@ -11,18 +11,22 @@ const max_threads = 4
 const max_records = 12
 
 // The trace wraps many times in a run, but has room for all that one step adds.
-const trace_size = 19
+const trace_size = 37
 
-// Each procedure's value is its id. `sent` and `received` list them by thread and level, and don't
-// depend on the model.
+// Procedures are numbered as they're handed over. `sent` and `received` list the plain ones by
+// thread and level, and `returned` has all that came back. None of those depends on the model.
 type Trial {
   rng: random.Rng,
   max_events: u32,
+  timer_share: F64,
   kernel: Dispatcher<Int>,
   plain: Model = Model { max_threads, max_records },
   threads: List<Thread> = [],
   reservations: List<Reservation> = [],
   waits: List<Wait> = [],
+  timers: Map<Int, Timer> = Map(),
+  procedures_made: Int = 0,
+  returned: List<Int> = [],
   sent: Map<(Int, Int), List<Int>> = Map(),
   received: Map<(Int, Int), List<Int>> = Map(),
   seen: Set<Text> = Set(),
@@ -34,24 +38,25 @@ type Trial {
 }
 
 test "short runs agree with the model" (seed: u32) {
-  _ = run(seed, steps: 200, max_events: each(0, trace_size))
+  _ = run(seed, steps: 200, max_events: each(0, trace_size), timer_share: each(0.0, 0.6))
 }
 
 test "a long run agrees with the model, and reaches every case" {
-  seen = run(1, steps: 20_000, max_events: trace_size)
+  seen = run(1, steps: 20_000, max_events: trace_size, timer_share: 0.4)
   for answer in ["run", "discard", "gone", "signaled", "timed_out", "interrupted", "depth=3"] {
     expect seen.has(answer)
   }
 
   for refusal in Refusal.all { expect refusal == :time_reversed or seen.has(refusal.name) }
   for hold in Hold.all { expect seen.has("held {hold.reason}") }
-  for word in ["borrowed", "return", "release"] { expect seen.has(word) }
+  for word in ["borrowed", "return", "release", "timer"] { expect seen.has(word) }
 }
 
-// Returns the words in the answers and the trace that came up.
-fn run(seed: u32, steps: Int, max_events: u32) -> Set<Text> {
+// Returns the words in the answers and the trace that came up. `timer_share` is the chance that a
+// request is completed by setting a timer.
+fn run(seed: u32, steps: Int, max_events: u32, timer_share: F64) -> Set<Text> {
   kernel = Dispatcher<Int>.new(max_threads, max_records, max_events)
-  var trial = Trial { rng: random.new(seed), max_events, kernel }
+  var trial = Trial { rng: random.new(seed), max_events, timer_share, kernel }
   trial.spawn()
   for _ in 0..steps {
     trial.step()
@@ -61,6 +66,7 @@ fn run(seed: u32, steps: Int, max_events: u32) -> Set<Text> {
   trial.shut_down()
 
   // Every procedure came out exactly once, in its own thread, and in order within its level.
+  expect trial.returned.sorted() == List.filled_by(trial.procedures_made, i => i + 1)
   expect trial.received == trial.sent
   expect trial.kernel.free_records() == max_records
   trial.seen
@@ -128,14 +134,26 @@ fn Trial.complete(edit self, position: Int) {
   if @rng.chance(0.1) {
     @kernel.release(reservation)
     @plain.release(position)
+  } else if @rng.chance(@timer_share) {
+    procedure = @new_procedure()
+    at = max(0, @plain.now - 3 + @rng.below(12))
+    timer = @kernel.set_timer(reservation, procedure, at)
+    @timers[Int(timer.id)] = timer
+    @plain.set_timer(position, procedure, at)
   } else {
+    procedure = @new_procedure()
     request = @plain.reserved[position]
-    @sent.get_or_insert((request.thread, request.level), []).push(request.id)
-    @kernel.queue(reservation, request.id)
-    @plain.queue(position)
+    @sent.get_or_insert((request.thread, request.level), []).push(procedure)
+    @kernel.queue(reservation, procedure)
+    @plain.queue(position, procedure)
   }
 
   @plain.update_ready()
+}
+
+fn Trial.new_procedure(edit self) -> Int {
+  @procedures_made += 1
+  @procedures_made
 }
 
 fn Trial.change_protection(edit self, thread: Thread) {
@@ -205,8 +223,14 @@ fn Trial.poll(edit self, thread: Thread) {
 }
 
 fn Trial.receive(edit self, thread: Thread, call: Delivery<Int>) -> Text {
-  @received.get_or_insert((thread.id, Int(call.level)), []).push(call.procedure)
-  "{Int(call.id)} at level {Int(call.level)} after {call.delay}"
+  @returned.push(call.procedure)
+  expect call.timer == @timers.get(Int(call.id))
+  if call.timer is none {
+    @received.get_or_insert((thread.id, Int(call.level)), []).push(call.procedure)
+  }
+
+  "{call.procedure} as {Int(call.id)} at level {Int(call.level)} after {call.delay}"
+    + " for {if call.timer is none { "none" } else { "timer" }} with ticks={call.ticks}"
 }
 
 fn Trial.finish(edit self, thread: Thread, is_mistaken: Bool) {
@@ -224,6 +248,8 @@ fn Trial.shut_down(edit self) {
     @compare_traces()
   }
 
+  @plain.advance_to(@plain.now + 10)
+  @kernel.advance_to(@plain.now)
   while @plain.threads.size > 0 {
     thread = @pick_thread()
     @drop_protection(thread)
@@ -261,7 +287,7 @@ fn Trial.compare_traces(edit self) {
 fn Trial.compare_states(edit self) {
   @compare_traces()
   expect @kernel.next_deadline() == @plain.next_deadline()
-  expect @kernel.free_records() == max_records - @plain.reserved.size - @plain.queued.size
+  expect @kernel.free_records() == max_records - @plain.records().size
   for id, thread in @plain.threads {
     @seen.add("depth={thread.stack.size - 1}")
     expect @kernel.status(@threads[id - 1]) == Status {

@@ -1,0 +1,71 @@
+// The records that belong to timers. A timer keeps its procedure in its own record until its tick
+// comes, and that same record then joins a queue.
+
+part of records
+
+// Names a timer of one dispatcher. Its id is that of the reservation that it was set with.
+pub type Timer { dispatcher: Int, slot: u32, pub readonly id: ProcedureId }
+  claim @id != no_id
+
+Timer is Equal
+
+pub type Stage =
+  | armed   // It has a procedure, which is waiting for a tick.
+  | queued  // Its procedure is in a queue.
+  | idle    // It has no procedure.
+
+pub fn Pool.set_timer(
+  edit self,
+  take reservation: Reservation,
+  take procedure: P,
+  at: Ticks,
+) -> Timer {
+  slot = reservation.slot
+  @schedules[slot] = Schedule { next_tick: at }
+  @records[slot].stage = :idle
+  timer = @timer_in(slot)
+  @arm(timer, procedure)
+  timer
+}
+
+fn Pool.arm(edit self, timer: Timer, take procedure: P) {
+  @records[timer.slot].procedure = procedure
+  @records[timer.slot].stage = :armed
+  @alarms.add(timer.slot, @schedules[timer.slot].next_tick)
+}
+
+// Moves an armed timer's procedure to the end of the queue.
+pub fn Pool.push_timer(edit self, edit queue: Queue, timer: Timer) {
+  procedure = @disarm(timer)
+  @link(edit queue, timer.slot, procedure, @schedules[timer.slot].next_tick)
+}
+
+fn Pool.disarm(edit self, timer: Timer) -> P {
+  @alarms.remove(timer.slot)
+  @records[timer.slot].stage = :idle
+  @records[timer.slot].procedure.take() else never
+}
+
+fn Pool.end_timer(edit self, timer: Timer) {
+  @records[timer.slot].stage = none
+  @free(timer.slot)
+}
+
+// The earliest tick that an armed timer is waiting for.
+pub fn Pool.next_tick(self) -> Ticks? { @alarms.earliest() }
+
+// The armed timer that comes first, if it's due by then.
+pub fn Pool.first_due(self, time: Ticks) -> Timer? {
+  @timer_in(u32(try @alarms.first_expired(time)))
+}
+
+// Whether an armed timer is due by then.
+pub fn Pool.is_due(self, timer: Timer, time: Ticks) -> Bool {
+  @schedules[timer.slot].next_tick <= time
+}
+
+pub fn Pool.timer_target(self, timer: Timer) -> Target { @records[timer.slot].target }
+
+fn Pool.timer_in(self, slot: u32) -> Timer {
+  Timer { dispatcher: @dispatcher, slot, id: @records[slot].id }
+}
