@@ -13,6 +13,7 @@ import ./core/deadlines { Deadlines }
 import ./core/levels
 import ./core/records { Pool, Target }
 import ./core/refusal
+import ./core/schedule { Schedule }
 import ./core/slot_queue { SlotQueue }
 import ./core/threads { ThreadState }
 import ./core/ticks
@@ -25,6 +26,7 @@ pub type EventKind = tracing.EventKind
 pub type Hold = context.Hold
 pub type Level = levels.Level
 pub type Outcome = context.Outcome
+pub type Period = schedule.Period
 pub type Privilege = levels.Privilege
 pub type ProcedureId = context.ProcedureId
 pub type Queued<P: Owned> = records.Queued<P>
@@ -99,7 +101,7 @@ pub unique type Dispatcher<P: Owned> {
   }
 
   // Only `queue` and timers add a procedure, and only `poll` takes one out.
-  claim every pub method except [queue, set_timer, advance_to, poll] {
+  claim every pub method except [queue, set_timer, rearm, advance_to, poll] {
     every other: Thread {
       every level: Privilege {
         identical(@pending(other, level), (old self).pending(other, level))
@@ -142,7 +144,7 @@ pub unique type Dispatcher<P: Owned> {
   }
 
   // The other calls leave every wait just as it is.
-  claim every pub method except [wait, signal, advance_to, queue, set_timer, poll] {
+  claim every pub method except [wait, signal, advance_to, queue, set_timer, rearm, poll] {
     every other: Wait { @state_of(other) == (old self).state_of(other) }
   }
 
@@ -389,20 +391,35 @@ pub fn Dispatcher.free_records(self) -> Int { @pool.free_count }
 
 // Timers
 
-// Arms a timer, which queues the procedure when the clock reaches `at`, or at once if it has.
+// Arms a timer, which queues the procedure when the clock reaches `at`, or at once if it has. With
+// a period, the timer goes on ticking, and keeps its record for `rearm` to give it the next
+// procedure.
 pub fn Dispatcher.set_timer(
   edit self,
   take reservation: Reservation,
   take procedure: P,
   at: Ticks,
+  period: Period? = none,
 ) -> Timer {
   claim never allocates
 
   slot = @pool.target(reservation).thread_slot
-  @log(slot, :timer_set(reservation.id, at))
-  timer = @pool.set_timer(reservation, procedure, at)
+  @log(slot, :timer_set(reservation.id, at, period))
+  timer = @pool.set_timer(reservation, procedure, Schedule { next_tick: at, period })
   if @pool.is_due(timer, @now) { @queue_timer(timer) }
   timer
+}
+
+// Arms an idle timer for its first unreported tick. A repeating timer is idle once its procedure
+// has been handed out to run. Any other timer is left as it is, and the procedure is handed back.
+pub fn Dispatcher.rearm(edit self, timer: Timer, take procedure: P) -> P? {
+  claim never allocates
+
+  if @pool.stage(timer) != :idle { return procedure }
+  @log(@pool.timer_target(timer).thread_slot, :rearmed(timer.id))
+  @pool.arm(timer, procedure)
+  if @pool.is_due(timer, @now) { @queue_timer(timer) }
+  none
 }
 
 fn Dispatcher.queue_timer(edit self, timer: Timer) {
@@ -880,7 +897,12 @@ fn Dispatcher.start(edit self, slot: u32, level: Privilege) -> Delivery<P> {
 
   delivery = @dequeue(slot, level)
   if @threads[slot].context.sleep() is not none { @log(slot, :borrowed) }
-  @log(slot, :started(delivery.id, level, delivery.delay))
+  if delivery.timer is none {
+    @log(slot, :started(delivery.id, level, delivery.delay))
+  } else {
+    @log(slot, :timer_started(delivery.id, level, delivery.delay, delivery.ticks))
+  }
+
   @threads[slot].context.start(delivery.id, level)
   delivery
 }
@@ -904,9 +926,11 @@ fn Dispatcher.dequeue(edit self, slot: u32, level: Privilege) -> Delivery<P> {
   spec target = Target { thread_slot: slot, level }
   prove @pool.is_queue_of(target, @threads[slot].queue(level))
   prove @pool.first_target(@threads[slot].queue(level)) == target
-  @threads[slot].records -= 1
   is_discard = @threads[slot].has_exited
-  @pool.pop(edit @threads[slot].queue(level), @now, is_discard)
+  delivery = @pool.pop(edit @threads[slot].queue(level), @now, is_discard)
+  is_kept = delivery.timer is some(timer) and @pool.stage(timer) is not none
+  if not is_kept { @threads[slot].records -= 1 }
+  delivery
 }
 
 fn Dispatcher.retire(edit self, slot: u32) {

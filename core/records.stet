@@ -227,7 +227,8 @@ fn Pool.link(edit self, edit queue: Queue, slot: u32, take procedure: P, due_at:
   queue.size += 1
 }
 
-// Takes the oldest procedure out of the queue, and frees its record.
+// Takes the oldest procedure out of the queue, and frees its record. A repeating timer keeps its
+// record instead, unless the procedure is to be discarded.
 pub fn Pool.pop(edit self, edit queue: Queue, now: Ticks, is_discard: Bool = false) -> Delivery<P> {
   spec target = (old self).first_target(old queue)
 
@@ -269,8 +270,8 @@ pub fn Pool.pop(edit self, edit queue: Queue, now: Ticks, is_discard: Bool = fal
   record.stage = :idle
   timer = @timer_in(slot)
   delivery.timer = timer
-  if not is_discard { delivery.ticks = 1 }
-  @end_timer(timer)
+  if not is_discard { delivery.ticks = @schedules[slot].report(now) }
+  if is_discard or @schedules[slot].period is none { @end_timer(timer) }
   delivery
 }
 

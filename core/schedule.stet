@@ -2,5 +2,22 @@
 
 import ./ticks { Ticks }
 
-// `next_tick` is the first one that hasn't been reported.
-pub data Schedule { next_tick: Ticks = 0 }
+// The time between a repeating timer's ticks.
+pub type Period = Int where it >= 1
+
+// `next_tick` is the first one that hasn't been reported, or none if there will never be another.
+pub data Schedule { next_tick: Ticks? = none, period: Period? = none }
+
+pub fn Schedule.is_due(self, now: Ticks) -> Bool { @next_tick is some(tick) and tick <= now }
+
+// Counts the ticks that the clock has reached, and moves past them. There can be 2^63, which is one
+// too many for an Int.
+pub fn Schedule.report(edit self, now: Ticks) -> u64 {
+  if not @is_due(now) { return 0 }
+  first = @next_tick.take() else never
+  period = @period else return 1
+  missed = (now - first) / period
+  latest = first + missed * period
+  if latest <= Int.max_value() - period { @next_tick = latest + period }
+  u64(missed) + 1
+}

@@ -12,32 +12,32 @@ Timer is Equal
 pub type Stage =
   | armed   // It has a procedure, which is waiting for a tick.
   | queued  // Its procedure is in a queue.
-  | idle    // It has no procedure.
+  | idle    // It has no procedure, and its ticks go on counting.
 
 pub fn Pool.set_timer(
   edit self,
   take reservation: Reservation,
   take procedure: P,
-  at: Ticks,
+  schedule: Schedule,
 ) -> Timer {
   slot = reservation.slot
-  @schedules[slot] = Schedule { next_tick: at }
+  @schedules[slot] = schedule
   @records[slot].stage = :idle
   timer = @timer_in(slot)
   @arm(timer, procedure)
   timer
 }
 
-fn Pool.arm(edit self, timer: Timer, take procedure: P) {
+pub fn Pool.arm(edit self, timer: Timer, take procedure: P) {
   @records[timer.slot].procedure = procedure
   @records[timer.slot].stage = :armed
-  @alarms.add(timer.slot, @schedules[timer.slot].next_tick)
+  if @schedules[timer.slot].next_tick is some(tick) { @alarms.add(timer.slot, tick) }
 }
 
 // Moves an armed timer's procedure to the end of the queue.
 pub fn Pool.push_timer(edit self, edit queue: Queue, timer: Timer) {
   procedure = @disarm(timer)
-  @link(edit queue, timer.slot, procedure, @schedules[timer.slot].next_tick)
+  @link(edit queue, timer.slot, procedure, @schedules[timer.slot].next_tick else never)
 }
 
 fn Pool.disarm(edit self, timer: Timer) -> P {
@@ -60,8 +60,12 @@ pub fn Pool.first_due(self, time: Ticks) -> Timer? {
 }
 
 // Whether an armed timer is due by then.
-pub fn Pool.is_due(self, timer: Timer, time: Ticks) -> Bool {
-  @schedules[timer.slot].next_tick <= time
+pub fn Pool.is_due(self, timer: Timer, time: Ticks) -> Bool { @schedules[timer.slot].is_due(time) }
+
+// It's none if the timer no longer has a record here, or never had one.
+pub fn Pool.stage(self, timer: Timer) -> Stage? {
+  record = try @records.get(timer.slot)
+  if timer.dispatcher == @dispatcher and record.id == timer.id { record.stage } else { none }
 }
 
 pub fn Pool.timer_target(self, timer: Timer) -> Target { @records[timer.slot].target }

@@ -2,6 +2,7 @@
 
 import ./context { Depth, Hold, Outcome, ProcedureId }
 import ./levels { Level, Privilege, Region }
+import ./schedule { Period }
 import ./ticks { Ticks }
 
 // `depth` counts the procedures in progress in the thread, apart from one that's starting or
@@ -15,8 +16,10 @@ pub type EventKind =
   | queued(ProcedureId, Privilege, Hold?)
   | started(ProcedureId, Privilege, Ticks)  // With its delay.
   | finished(ProcedureId)
-  | discarded(ProcedureId, Privilege, Ticks)  // With its delay.
-  | timer_set(ProcedureId, Ticks)             // With its first tick.
+  | discarded(ProcedureId, Privilege, Ticks)           // With its delay.
+  | timer_set(ProcedureId, Ticks, Period?)             // With its first tick.
+  | timer_started(ProcedureId, Privilege, Ticks, u64)  // With its delay and its ticks.
+  | rearmed(ProcedureId)
   | level_set(Level)
   | entered(Region)
   | left(Region)
@@ -111,10 +114,17 @@ fn describe(kind: EventKind) -> Text {
     :released(id) => "release #{Int(id)}"
     :queued(id, level, none) => "queue {level} #{Int(id)}"
     :queued(id, level, some(hold)) => "queue {level} #{Int(id)}, held {hold.reason}"
-    :started(id, level, delay) => "start {level} #{Int(id)}, delayed {delay}"
+    :started(id, level, delay) | :timer_started(id, level, delay, 0..=1) => {
+      "start {level} #{Int(id)}, delayed {delay}"
+    }
+    :timer_started(id, level, delay, ticks) => {
+      "start {level} #{Int(id)}, delayed {delay}, {ticks} ticks"
+    }
     :finished(id) => "finish #{Int(id)}"
     :discarded(id, level, delay) => "discard {level} #{Int(id)}, delayed {delay}"
-    :timer_set(id, at) => "set timer #{Int(id)} for {at}"
+    :timer_set(id, at, none) => "set timer #{Int(id)} for {at}"
+    :timer_set(id, at, some(period)) => "set timer #{Int(id)} for {at}, every {period}"
+    :rearmed(id) => "rearm #{Int(id)}"
     :level_set(level) => "set level to {level}"
     :entered(region) => "enter {region} region"
     :left(region) => "leave {region} region"

@@ -1,4 +1,4 @@
-import apc { Dispatcher, Privilege, ProcedureId, Thread, Ticks, Timer }
+import apc { Dispatcher, Period, Privilege, ProcedureId, Thread, Ticks, Timer }
 
 // In these tests, a procedure is just its name.
 pub fn new_kernel() -> Dispatcher<Text> { Dispatcher<Text>.new(max_threads: 3, max_records: 8) }
@@ -18,9 +18,10 @@ pub fn set(
   level: Privilege,
   name: Str,
   at: Ticks,
+  period: Period? = none,
 ) -> Timer {
   reservation = kernel.reserve(thread, level)
-  kernel.set_timer(reservation, name, at)
+  kernel.set_timer(reservation, name, at, period)
 }
 
 // Runs the thread's next procedure to its end, and returns its name, its delay and its ticks.

@@ -16,7 +16,17 @@ pub data Request {
 }
 
 // A timer that isn't over. It has a request while it's armed and not yet queued.
-pub data ModelTimer { id: Int, thread: Int, at: Int, armed: Request? = none }
+pub data ModelTimer {
+  id: Int,
+  thread: Int,
+  level: Int,
+  at: Int,
+  period: Int?,
+  ticks_reported: Int = 0,
+  armed: Request? = none,
+}
+
+fn ModelTimer.first_unreported(self) -> Int { @at + @ticks_reported * (@period else 0) }
 
 pub data Sleep {
   thread: Int,
@@ -25,7 +35,7 @@ pub data Sleep {
   permits_user: Bool,
   outcome: Text? = none,
 
-  // The ids of the thread's user procedures that were queued when the first one started.
+  // The thread's user procedures that were queued when the first one started.
   batch: List<Int>? = none,
 }
 
@@ -95,17 +105,35 @@ fn Model.enqueue(edit self, request: Request) {
   @update_ready()
 }
 
-pub fn Model.set_timer(edit self, position: Int, procedure: Int, at: Int) {
-  request = Request { ..@reserved.remove(position), procedure, is_timer: true }
-  @log(request.thread, "set timer #{request.id} for {at}")
-  @timers.push(ModelTimer { id: request.id, thread: request.thread, at, armed: request })
+pub fn Model.set_timer(edit self, position: Int, procedure: Int, at: Int, period: Int?) {
+  Request { id, thread, level, .. } = @reserved.remove(position)
+  repeats = if period is some(ticks) { ", every {ticks}" } else { "" }
+  @log(thread, "set timer #{id} for {at}{repeats}")
+  @arm(ModelTimer { id, thread, level, at, period }, procedure)
+}
+
+pub fn Model.rearm(edit self, id: Int, procedure: Int) -> Int? {
+  position = @timers.find_where(timer => timer.id == id) else return procedure
+  if @timers[position].armed is not none or @queued.any(request => request.id == id) {
+    return procedure
+  }
+
+  @log(@timers[position].thread, "rearm #{id}")
+  @arm(@timers.remove(position), procedure)
+  none
+}
+
+fn Model.arm(edit self, timer: ModelTimer, procedure: Int) {
+  ModelTimer { id, thread, level, .. } = timer
+  armed = Request { id, thread, level, procedure, is_timer: true }
+  @timers.push(ModelTimer { ..timer, armed })
   @catch_up()
 }
 
 fn Model.queue_timer(edit self, position: Int) {
   edit timer = @timers[position]
   request = timer.armed.take() else return
-  @enqueue(Request { ..request, due_at: timer.at })
+  @enqueue(Request { ..request, due_at: timer.first_unreported() })
 }
 
 pub fn Model.release(edit self, position: Int) {
@@ -181,7 +209,7 @@ pub fn Model.poll(edit self, thread: Int) -> Text {
         and @top(thread).sleep is some(sleep)
         and @sleeps[sleep].batch is none {
       users = @queued.filter(other => other.thread == thread and other.level == user)
-      @sleeps[sleep].batch = users.map(other => other.id)
+      @sleeps[sleep].batch = users.map(other => other.procedure)
     }
 
     @queued.retain(other => other.id != request.id)
@@ -196,7 +224,7 @@ pub fn Model.poll(edit self, thread: Int) -> Text {
     }
 
     if @open_sleep(thread) is not none { @log(thread, "borrowed from its wait") }
-    @log(thread, "start {line}")
+    @log(thread, "start {line}{if ticks > 1 { ", {ticks} ticks" } else { "" }}")
     @thread(thread).stack
       .push(Activity { id: request.id, own_level: request.level, level: request.level })
     return "run {details}"
@@ -214,8 +242,17 @@ pub fn Model.poll(edit self, thread: Int) -> Text {
 }
 
 fn Model.report_ticks(edit self, request: Request) -> Int {
-  @timers.retain(timer => timer.id != request.id)
-  Int(request.is_timer and not @thread(request.thread).has_exited)
+  position = @timers.find_where(timer => timer.id == request.id) else return 0
+  has_exited = @thread(request.thread).has_exited
+  if has_exited or @timers[position].period is none {
+    @timers.remove(position)
+    return Int(not has_exited)
+  }
+
+  edit timer = @timers[position]
+  before = timer.ticks_reported
+  while timer.first_unreported() <= @now { timer.ticks_reported += 1 }
+  timer.ticks_reported - before
 }
 
 pub fn Model.finish(edit self, thread: Int, id: Int) -> Text {
@@ -253,7 +290,7 @@ pub fn Model.next_deadline(self) -> Int? { (try @agenda().first()).0 }
 fn Model.agenda(self) -> List<(Int, Bool, Int)> {
   var agenda = List<(Int, Bool, Int)>()
   for position, timer in @timers {
-    if timer.armed is not none { agenda.push((timer.at, false, position)) }
+    if timer.armed is not none { agenda.push((timer.first_unreported(), false, position)) }
   }
 
   for position, sleep in @sleeps {
@@ -284,7 +321,7 @@ fn Model.is_too_late(self, request: Request) -> Bool {
   request.level == user
     and @top(request.thread).sleep is some(sleep)
     and @sleeps[sleep].batch is some(batch)
-    and not batch.has(request.id)
+    and not batch.has(request.procedure)
 }
 
 // This asks everything that's in progress in the thread, where the package asks only the innermost.

@@ -1,8 +1,8 @@
 // Several threads make random calls, in a dispatcher and in the plain model, which have to agree.
 
 import apc {
-  Delivery, Dispatcher, Hold, Level, Privilege, ProcedureId, Refusal, Region, Reservation, Status,
-  Thread, Timer, Wait,
+  Delivery, Dispatcher, Hold, Level, Period, Privilege, ProcedureId, Refusal, Region, Reservation,
+  Status, Thread, Timer, Wait,
 }
 import random
 import ./model { Model }
@@ -49,7 +49,9 @@ test "a long run agrees with the model, and reaches every case" {
 
   for refusal in Refusal.all { expect refusal == :time_reversed or seen.has(refusal.name) }
   for hold in Hold.all { expect seen.has("held {hold.reason}") }
-  for word in ["borrowed", "return", "release", "timer"] { expect seen.has(word) }
+  for word in ["borrowed", "return", "release", "timer", "rearm", "ticks=2"] {
+    expect seen.has(word)
+  }
 }
 
 // Returns the words in the answers and the trace that came up. `timer_share` is the chance that a
@@ -74,7 +76,7 @@ fn run(seed: u32, steps: Int, max_events: u32, timer_share: F64) -> Set<Text> {
 
 fn Trial.step(edit self) {
   thread = @pick_thread()
-  match @rng.below(100) {
+  match @rng.below(108) {
     0 => @compare(@plain.exit(thread.id), done(() => @kernel.exit(thread)))
     1..=3 => @spawn()
     4..=19 => @reserve(thread)
@@ -92,6 +94,7 @@ fn Trial.step(edit self) {
     }
     71..=77 => @poll(thread)
     78..=89 => @serve_one()
+    90..=97 => if @pick_timer() is some(timer) { @rearm(timer) }
     else => @finish(thread, is_mistaken: @rng.chance(0.1))
   }
 }
@@ -137,9 +140,10 @@ fn Trial.complete(edit self, position: Int) {
   } else if @rng.chance(@timer_share) {
     procedure = @new_procedure()
     at = max(0, @plain.now - 3 + @rng.below(12))
-    timer = @kernel.set_timer(reservation, procedure, at)
+    period = Period.of(@rng.below(6))
+    timer = @kernel.set_timer(reservation, procedure, at, period)
     @timers[Int(timer.id)] = timer
-    @plain.set_timer(position, procedure, at)
+    @plain.set_timer(position, procedure, at, period)
   } else {
     procedure = @new_procedure()
     request = @plain.reserved[position]
@@ -149,6 +153,19 @@ fn Trial.complete(edit self, position: Int) {
   }
 
   @plain.update_ready()
+}
+
+// Now and then, this picks one that's over.
+fn Trial.pick_timer(edit self) -> Timer? {
+  if @rng.chance(0.8) and @rng.choice(@plain.timers) is some(timer) { return @timers.get(timer.id) }
+  @timers.get(try @rng.choice(@timers.keys()))
+}
+
+fn Trial.rearm(edit self, timer: Timer) {
+  procedure = @new_procedure()
+  refused = @kernel.rearm(timer, procedure)
+  expect refused == @plain.rearm(Int(timer.id), procedure)
+  if refused is some(returned) { @returned.push(returned) }
 }
 
 fn Trial.new_procedure(edit self) -> Int {
@@ -248,9 +265,11 @@ fn Trial.shut_down(edit self) {
     @compare_traces()
   }
 
-  @plain.advance_to(@plain.now + 10)
-  @kernel.advance_to(@plain.now)
   while @plain.threads.size > 0 {
+    // A timer of a thread that has exited only ends when a procedure of its own is discarded.
+    if @pick_timer() is some(timer) { @rearm(timer) }
+    @plain.advance_to(@plain.now + 1)
+    @kernel.advance_to(@plain.now)
     thread = @pick_thread()
     @drop_protection(thread)
     @finish(thread, is_mistaken: false)

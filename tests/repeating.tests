@@ -1,0 +1,67 @@
+// Timers that repeat, merge their ticks and are rearmed.
+
+import sim
+import tasks
+import ./helpers { drain, new_kernel, run, set, start, traced_kernel }
+
+test "a repeating timer merges the ticks that its thread misses, in one record" {
+  var kernel = traced_kernel(max_records: 1)
+  thread = kernel.spawn()
+  other = kernel.spawn()
+  timer = set(edit kernel, thread, :kernel, "A", at: 10, period: 10)
+  kernel.enter(thread, :guarded)
+  kernel.advance_to(45)
+  expect kernel.next_deadline() is none
+  kernel.leave(thread, :guarded)
+  expect run(edit kernel, thread) == ("A", 35, 4)
+  expect "{kernel.trace}".contains("  set timer #1 for 10, every 10\n")
+  expect "{kernel.trace}".contains("  start kernel #1, delayed 35, 4 ticks\n")
+  expect kernel.reserve(other, :kernel) fails :out_of_records
+
+  kernel.advance_to(47)
+  expect kernel.rearm(timer, "B") is none
+  expect kernel.rearm(timer, "C") == "C"
+  expect "{kernel.trace}".ends_with("finish #1\n  47 thread 1  rearm #1")
+  expect kernel.next_deadline() == 50
+
+  kernel.advance_to(50)
+  :run(b) = kernel.poll(thread) else panic("B didn't start")
+  expect b.procedure == "B" and b.delay == 0 and b.ticks == 1
+  kernel.advance_to(75)
+  expect kernel.rearm(timer, "D") is none
+  expect "{kernel.trace}".ends_with("| queue kernel #1, held by the thread's level")
+  kernel.finish(thread, b.id)
+  :run(d) = kernel.poll(thread) else panic("D didn't start")
+  expect d.procedure == "D" and d.delay == 15 and d.ticks == 2
+}
+
+test "only an idle timer can be rearmed" {
+  var kernel = new_kernel()
+  thread = kernel.spawn()
+  once = set(edit kernel, thread, :kernel, "once", at: 0)
+  armed = set(edit kernel, thread, :kernel, "armed", at: 9, period: 1)
+  queued = set(edit kernel, thread, :user, "queued", at: 0, period: 1)
+  _ = start(edit kernel, thread, "once")
+  expect kernel.rearm(each(once, armed, queued), "X") == "X"
+  expect kernel.free_records() == 6 and kernel.next_deadline() == 9
+}
+
+test "rearming puts a timer behind the others that are due at the same time" {
+  var kernel = new_kernel()
+  thread = kernel.spawn()
+  timer = set(edit kernel, thread, :kernel, "A", at: 0, period: 10)
+  _ = set(edit kernel, thread, :kernel, "B", at: 10)
+  expect drain(edit kernel) == ["A"]
+  expect kernel.rearm(timer, "C") is none
+  kernel.advance_to(10)
+  expect drain(edit kernel) == ["B", "C"]
+}
+
+test "making a period below 1 panics" {
+  sim.allow_panics(1)
+  period = each(0, -1, Int.min_value())
+  expect tasks.isolated(() => {
+    var kernel = new_kernel()
+    _ = set(edit kernel, kernel.spawn(), :kernel, "A", at: 0, period)
+  }) fails tasks.StopReport { .. }
+}
