@@ -101,7 +101,7 @@ pub unique type Dispatcher<P: Owned> {
   }
 
   // Only `queue` and timers add a procedure, and only `poll` takes one out.
-  claim every pub method except [queue, set_timer, rearm, advance_to, poll] {
+  claim every pub method except [queue, set_timer, rearm, advance_to, exit, poll] {
     every other: Thread {
       every level: Privilege {
         identical(@pending(other, level), (old self).pending(other, level))
@@ -115,7 +115,7 @@ pub unique type Dispatcher<P: Owned> {
   }
 
   // No record is used up but by a request, so the room that was asked for doesn't leak away.
-  claim every pub method except [reserve, release, poll] {
+  claim every pub method except [reserve, release, exit, poll] {
     @free_records() == (old self).free_records()
   }
 
@@ -235,7 +235,7 @@ pub fn Dispatcher.new(
     threads: List.filled(max_threads, ThreadState { id: no_thread }),
     vacant: SlotQueue.full(max_threads),
     ready: SlotQueue.empty(max_threads),
-    pool: Pool<P>.new(max_records, dispatcher: number),
+    pool: Pool<P>.new(max_records, max_threads, dispatcher: number),
     deadlines: Deadlines.new(Int(max_threads) * waits_per_thread),
     trace: Trace.new(max_events),
   }
@@ -264,8 +264,9 @@ pub fn Dispatcher.spawn(edit self) -> Thread fails Refusal {
   Thread { dispatcher: @number, slot, id: @last_thread_id }
 }
 
-// Ends the thread, which has to be running its own code. From then on `poll` discards each of its
-// procedures, including those queued later, and returns `:gone` once it has no records left.
+// Ends the thread, which has to be running its own code, and its timers. From then on `poll`
+// discards each of its procedures, including those queued later, and returns `:gone` once it has no
+// records left.
 pub fn Dispatcher.exit(edit self, thread: Thread) fails Refusal {
   claim never allocates
 
@@ -282,6 +283,24 @@ pub fn Dispatcher.exit(edit self, thread: Thread) fails Refusal {
   state.has_exited = true
   @log(slot, :exited)
   @mark_if_ready(slot)
+  @end_timers(slot)
+}
+
+fn Dispatcher.end_timers(edit self, slot: u32) {
+  var next = @pool.first_timer(slot)
+  while next is some(timer) {
+    next = @pool.timer_after(timer)
+    match @pool.stage(timer) else never {
+      :armed => @queue_timer(timer)
+      :queued => {}
+      :idle => {
+        @log(slot, :released(timer.id))
+        @pool.end_timer(timer)
+        @threads[slot].records -= 1
+        @mark_if_ready(slot)
+      }
+    }
+  }
 }
 
 pub fn Dispatcher.status(self, thread: Thread) -> Status fails Refusal {
@@ -393,7 +412,7 @@ pub fn Dispatcher.free_records(self) -> Int { @pool.free_count }
 
 // Arms a timer, which queues the procedure when the clock reaches `at`, or at once if it has. With
 // a period, the timer goes on ticking, and keeps its record for `rearm` to give it the next
-// procedure.
+// procedure. If the thread has exited, the procedure is queued at once, to be discarded.
 pub fn Dispatcher.set_timer(
   edit self,
   take reservation: Reservation,
@@ -406,7 +425,7 @@ pub fn Dispatcher.set_timer(
   slot = @pool.target(reservation).thread_slot
   @log(slot, :timer_set(reservation.id, at, period))
   timer = @pool.set_timer(reservation, procedure, Schedule { next_tick: at, period })
-  if @pool.is_due(timer, @now) { @queue_timer(timer) }
+  if @pool.is_due(timer, @now) or @threads[slot].has_exited { @queue_timer(timer) }
   timer
 }
 
@@ -425,7 +444,7 @@ pub fn Dispatcher.rearm(edit self, timer: Timer, take procedure: P) -> P? {
 fn Dispatcher.queue_timer(edit self, timer: Timer) {
   Target { thread_slot: slot, level } = @pool.timer_target(timer)
   @log(slot, :queued(timer.id, level, @threads[slot].hold(level)))
-  @pool.push_timer(edit @threads[slot].queue(level), timer)
+  @pool.push_timer(edit @threads[slot].queue(level), timer, @now)
   if level == :user { @interrupt_if_invited(slot) }
   @mark_if_ready(slot)
 }

@@ -7,6 +7,7 @@ import ./context { ProcedureId }
 import ./deadlines { Deadlines }
 import ./levels { Privilege }
 import ./schedule { Schedule }
+import ./slot_lists { SlotLists }
 import ./ticks { Ticks }
 
 // The right to queue one procedure. It can't be copied, so a request can't be completed twice.
@@ -66,6 +67,9 @@ pub type Pool<P: Owned> {
   schedules: List<Schedule>,
   alarms: Deadlines,
 
+  // Each thread's timers, in the order last armed.
+  by_thread: SlotLists,
+
   // What the links stand for: the slots in the free list, and a line for every possible target.
   free_slots: ProofOnly<List<Int>>,
   lines: ProofOnly<List<Line<P>>>,
@@ -91,7 +95,7 @@ pub type Pool<P: Owned> {
   claim @lines.size == line_count
   claim every target: Target { is_line(@records, target, @line(target)) }
 
-pub fn Pool.new(capacity: u32, dispatcher: Int) -> Pool<P> {
+pub fn Pool.new(capacity: u32, thread_count: u32, dispatcher: Int) -> Pool<P> {
   claim result.free_count == capacity and result.dispatcher == dispatcher
   claim every target: Target {
     result.queued(target).size == 0 and result.is_queue_of(target, Queue.new())
@@ -106,6 +110,7 @@ pub fn Pool.new(capacity: u32, dispatcher: Int) -> Pool<P> {
     free_count: capacity,
     schedules: List.filled(capacity, Schedule {}),
     alarms: Deadlines.new(capacity),
+    by_thread: SlotLists.new(thread_count, capacity),
     free_slots: proof_only(range_list(0, capacity)),
     lines: proof_only(range_list(0, line_count).map(_ => Line<P> {})),
   }

@@ -23,21 +23,26 @@ pub fn Pool.set_timer(
   slot = reservation.slot
   @schedules[slot] = schedule
   @records[slot].stage = :idle
+  @by_thread.add(@records[slot].target.thread_slot, slot)
   timer = @timer_in(slot)
   @arm(timer, procedure)
   timer
 }
 
 pub fn Pool.arm(edit self, timer: Timer, take procedure: P) {
-  @records[timer.slot].procedure = procedure
-  @records[timer.slot].stage = :armed
+  edit record = @records[timer.slot]
+  record.procedure = procedure
+  record.stage = :armed
+  @by_thread.remove(record.target.thread_slot, timer.slot)
+  @by_thread.add(record.target.thread_slot, timer.slot)
   if @schedules[timer.slot].next_tick is some(tick) { @alarms.add(timer.slot, tick) }
 }
 
-// Moves an armed timer's procedure to the end of the queue.
-pub fn Pool.push_timer(edit self, edit queue: Queue, timer: Timer) {
+// Moves an armed timer's procedure to the end of the queue. Its delay counts from its tick, or from
+// now if that hasn't come.
+pub fn Pool.push_timer(edit self, edit queue: Queue, timer: Timer, now: Ticks) {
   procedure = @disarm(timer)
-  @link(edit queue, timer.slot, procedure, @schedules[timer.slot].next_tick else never)
+  @link(edit queue, timer.slot, procedure, min(@schedules[timer.slot].next_tick else now, now))
 }
 
 fn Pool.disarm(edit self, timer: Timer) -> P {
@@ -46,9 +51,20 @@ fn Pool.disarm(edit self, timer: Timer) -> P {
   @records[timer.slot].procedure.take() else never
 }
 
-fn Pool.end_timer(edit self, timer: Timer) {
+// Frees an idle timer's record.
+pub fn Pool.end_timer(edit self, timer: Timer) {
+  @by_thread.remove(@records[timer.slot].target.thread_slot, timer.slot)
   @records[timer.slot].stage = none
   @free(timer.slot)
+}
+
+// These two go through a thread's timers, in the order last armed.
+pub fn Pool.first_timer(self, thread_slot: u32) -> Timer? {
+  @timer_in(try @by_thread.first(thread_slot))
+}
+
+pub fn Pool.timer_after(self, timer: Timer) -> Timer? {
+  @timer_in(try @by_thread.after(timer.slot))
 }
 
 // The earliest tick that an armed timer is waiting for.

@@ -1,5 +1,5 @@
 import apc
-import ./helpers { drain, new_kernel, send, start }
+import ./helpers { drain, new_kernel, run, send, set, start, traced_kernel }
 
 test "exit hands back every queued procedure, in order within its level" {
   var kernel = new_kernel()
@@ -63,4 +63,67 @@ test "exit can't cut a procedure or a wait short" {
   expect drain(edit kernel) == ["1 signaled"]
   kernel.exit(thread)
   expect kernel.exit(thread) fails :exited
+}
+
+test "exit ends a thread's timers, and their procedures are discarded" {
+  var kernel = traced_kernel()
+  thread = kernel.spawn()
+  k = set(edit kernel, thread, :kernel, "K", at: 0, period: 10)
+  expect drain(edit kernel) == ["K"]
+  a = set(edit kernel, thread, :user, "A", at: 900)
+  b = set(edit kernel, thread, :user, "B", at: 800, period: 10)
+  send(edit kernel, thread, :user, "C")
+  last = kernel.reserve(thread, :user)
+  kernel.advance_to(5)
+  kernel.exit(thread)
+  expect "{kernel.trace}".ends_with("""
+       5 thread 1  exit
+       5 thread 1  release #1
+       5 thread 1  queue user #2
+       5 thread 1  queue user #3
+    """)
+
+  expect kernel.next_deadline() is none
+  expect kernel.rearm(k, "X") == "X"
+  d = kernel.set_timer(last, "D", at: 700)
+  kernel.advance_to(7)
+  for (name, delay, timer) in [
+    ("C", 7, none),
+    ("A", 2, some(a)),
+    ("B", 2, some(b)),
+    ("D", 2, some(d)),
+  ] {
+    :discard(call) = kernel.poll(thread) else panic("{name} wasn't discarded")
+    expect call.procedure == name
+      and call.delay == delay
+      and call.ticks == 0
+      and call.timer == timer
+  }
+
+  expect kernel.poll(thread) is :gone and kernel.free_records() == 8
+}
+
+test "exit takes timers in the order last armed, and leaves other threads' alone" {
+  var kernel = new_kernel()
+  thread = kernel.spawn()
+  other = kernel.spawn()
+  timer = set(edit kernel, thread, :kernel, "A", at: 0, period: 1)
+  _ = set(edit kernel, other, :kernel, "other's", at: 60)
+  _ = set(edit kernel, thread, :kernel, "B", at: 50)
+  expect run(edit kernel, thread) == ("A", 0, 1)
+  expect kernel.rearm(timer, "C") is none
+  kernel.exit(thread)
+  expect drain(edit kernel) == ["discard B", "discard C", "1 gone"]
+  expect kernel.next_deadline() == 60
+}
+
+test "a timer that's set after the exit counts its delay from its tick, if that has passed" {
+  var kernel = new_kernel()
+  thread = kernel.spawn()
+  reservation = kernel.reserve(thread, :kernel)
+  kernel.exit(thread)
+  kernel.advance_to(10)
+  _ = kernel.set_timer(reservation, "late", at: 4, period: 1)
+  expect kernel.poll(thread) is :discard(call) and call.delay == 6 and call.ticks == 0
+  expect kernel.poll(thread) is :gone
 }

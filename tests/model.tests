@@ -82,7 +82,17 @@ pub fn Model.exit(edit self, thread: Int) -> Text {
   if @why_cannot_act(thread) is some(why) { return why }
   @thread(thread).has_exited = true
   @log(thread, "exit")
+  @end_timers(thread)
   "ok"
+}
+
+fn Model.end_timers(edit self, thread: Int) {
+  for position, timer in copy @timers {
+    if timer.thread != thread { continue }
+    if @is_idle(timer) { @log(thread, "release #{timer.id}") } else { @queue_timer(position) }
+  }
+
+  @timers.retain(timer => timer.thread != thread)
 }
 
 pub fn Model.reserve(edit self, thread: Int, level: Int) -> Text {
@@ -110,17 +120,19 @@ pub fn Model.set_timer(edit self, position: Int, procedure: Int, at: Int, period
   repeats = if period is some(ticks) { ", every {ticks}" } else { "" }
   @log(thread, "set timer #{id} for {at}{repeats}")
   @arm(ModelTimer { id, thread, level, at, period }, procedure)
+  if @thread(thread).has_exited { @end_timers(thread) }
 }
 
 pub fn Model.rearm(edit self, id: Int, procedure: Int) -> Int? {
   position = @timers.find_where(timer => timer.id == id) else return procedure
-  if @timers[position].armed is not none or @queued.any(request => request.id == id) {
-    return procedure
-  }
-
+  if not @is_idle(@timers[position]) { return procedure }
   @log(@timers[position].thread, "rearm #{id}")
   @arm(@timers.remove(position), procedure)
   none
+}
+
+fn Model.is_idle(self, timer: ModelTimer) -> Bool {
+  timer.armed is none and not @queued.any(request => request.id == timer.id)
 }
 
 fn Model.arm(edit self, timer: ModelTimer, procedure: Int) {
@@ -133,7 +145,7 @@ fn Model.arm(edit self, timer: ModelTimer, procedure: Int) {
 fn Model.queue_timer(edit self, position: Int) {
   edit timer = @timers[position]
   request = timer.armed.take() else return
-  @enqueue(Request { ..request, due_at: timer.first_unreported() })
+  @enqueue(Request { ..request, due_at: min(timer.first_unreported(), @now) })
 }
 
 pub fn Model.release(edit self, position: Int) {
@@ -243,10 +255,9 @@ pub fn Model.poll(edit self, thread: Int) -> Text {
 
 fn Model.report_ticks(edit self, request: Request) -> Int {
   position = @timers.find_where(timer => timer.id == request.id) else return 0
-  has_exited = @thread(request.thread).has_exited
-  if has_exited or @timers[position].period is none {
+  if @timers[position].period is none {
     @timers.remove(position)
-    return Int(not has_exited)
+    return 1
   }
 
   edit timer = @timers[position]

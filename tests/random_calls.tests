@@ -42,16 +42,19 @@ test "short runs agree with the model" (seed: u32) {
 }
 
 test "a long run agrees with the model, and reaches every case" {
-  seen = run(1, steps: 20_000, max_events: trace_size, timer_share: 0.4)
+  seen = run(1, steps: 20_000, max_events: trace_size, timer_share: 0.0)
   for answer in ["run", "discard", "gone", "signaled", "timed_out", "interrupted", "depth=3"] {
     expect seen.has(answer)
   }
 
   for refusal in Refusal.all { expect refusal == :time_reversed or seen.has(refusal.name) }
   for hold in Hold.all { expect seen.has("held {hold.reason}") }
-  for word in ["borrowed", "return", "release", "timer", "rearm", "ticks=2"] {
-    expect seen.has(word)
-  }
+  for word in ["borrowed", "return", "release"] { expect seen.has(word) }
+}
+
+test "a long run with timers agrees with the model, and reaches their cases" {
+  seen = run(1, steps: 20_000, max_events: trace_size, timer_share: 0.4)
+  for word in ["timer", "rearm", "ticks=2", "discard", "interrupted"] { expect seen.has(word) }
 }
 
 // Returns the words in the answers and the trace that came up. `timer_share` is the chance that a
@@ -266,10 +269,6 @@ fn Trial.shut_down(edit self) {
   }
 
   while @plain.threads.size > 0 {
-    // A timer of a thread that has exited only ends when a procedure of its own is discarded.
-    if @pick_timer() is some(timer) { @rearm(timer) }
-    @plain.advance_to(@plain.now + 1)
-    @kernel.advance_to(@plain.now)
     thread = @pick_thread()
     @drop_protection(thread)
     @finish(thread, is_mistaken: false)
