@@ -49,11 +49,30 @@ type Record<P: Owned> {
 const no_id = ProcedureId(0)
 
 // `last` means nothing while the queue is empty.
-pub type Queue { first: u32? = none, last: u32 = 0, pub readonly size: u32 = 0 }
+pub type Queue {
+  first: u32? = none,
+  last: u32 = 0,
+  pub readonly size: u32 = 0,
+
+  // The queue's batch runs from its first record to this one. It's none once they have all left.
+  batch_last: u32? = none,
+  pub readonly batch_size: ProofOnly<u32> = proof_only(0),
+}
+  claim (@batch_last is none) == (@batch_size == 0) and @batch_size <= @size
 
 pub fn Queue.new() -> Queue { Queue {} }
 
 pub fn Queue.is_empty(self) -> Bool { @size == 0 }
+
+// Makes a batch of all that's in the queue now.
+pub fn Queue.begin_batch(edit self) {
+  proved require not @is_empty()
+
+  @batch_last = @last
+  @batch_size = proof_only(@size)
+}
+
+pub fn Queue.has_batch(self) -> Bool { @batch_last is not none }
 
 pub type Pool<P: Owned> {
   // The number of the dispatcher that owns the pool.
@@ -260,6 +279,8 @@ pub fn Pool.pop(edit self, edit queue: Queue, now: Ticks, is_discard: Bool = fal
   edit record = @records[slot]
   queue.first = record.next.take()
   queue.size -= 1
+  if queue.batch_last == slot { queue.batch_last = none }
+  queue.batch_size = proof_only(max(queue.batch_size, 1) - 1)
   var delivery = Delivery {
     id: record.id,
     level: record.target.level,
@@ -343,10 +364,11 @@ pub spec fn Pool.records_of(self, thread_slot: Int) -> Int {
   @records.count(record => record.id != no_id and record.target.thread_slot == thread_slot)
 }
 
-// Whether the queue has the size and the two ends of the target's procedures.
+// Whether the queue has the size and the two ends of the target's procedures, and its batch's end.
 pub spec fn Pool.is_queue_of(self, target: Target, queue: Queue) -> Bool {
   line = @line(target).slots
   queue.size == line.size
+    and queue.batch_last == line.get(queue.batch_size - 1)
     and if line.size == 0 {
       queue.first is none
     } else {

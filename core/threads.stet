@@ -14,8 +14,8 @@ pub data ThreadState {
   has_exited: Bool = false,
 
   // An interrupted wait runs one batch of user procedures: those that are queued when the first of
-  // them starts. From then until the wait ends, this is how many of them are yet to start.
-  batch_left: u32? = none,
+  // them starts. This is true from then until the wait ends.
+  is_in_batch: Bool = false,
 }
 
 pub fn ThreadState.queue(self, level: Privilege) -> edit Queue { @queues[Int(level) - 1] }
@@ -25,7 +25,7 @@ pub fn ThreadState.queue(self, level: Privilege) -> edit Queue { @queues[Int(lev
 // wait.
 pub fn ThreadState.hold(self, level: Privilege) -> Hold? {
   hold = @context.hold(level)
-  if hold is none and level == :user and @batch_left is not none { return :needs_wait }
+  if hold is none and level == :user and @is_in_batch { return :needs_wait }
   if @has_exited or (hold == :needs_wait and @context.invites_user()) { none } else { hold }
 }
 
@@ -51,7 +51,7 @@ pub fn ThreadState.due(self) -> Due? {
   if @has_exited { return @cleanup_due() }
 
   for level in highest_first {
-    if level == :user and @batch_left == 0 { continue }
+    if level == :user and @is_in_batch and not @queue(:user).has_batch() { continue }
     if not @queue(level).is_empty() and @context.can_start(level) { return :start(level) }
   }
 
@@ -83,5 +83,10 @@ pub spec fn ThreadState.can_deliver(self, level: Privilege) -> Bool {
   not @has_exited
     and not @queue(level).is_empty()
     and context.may_interrupt(level, @context.top())
-    and (level != :user or @batch_left != 0)
+    and (level != :user or @batch_left() != 0)
+}
+
+// How many of the batch are yet to start, once it has begun.
+pub spec fn ThreadState.batch_left(self) -> Int? {
+  if @is_in_batch { Int(@queue(:user).batch_size) } else { none }
 }

@@ -20,13 +20,13 @@ spec fn exits_are_clean(threads: [ThreadState]) -> Bool {
   }
 }
 
-// Only an interrupted wait has a batch, and what's left of that is still queued. Until its batch
-// begins, the wait has a user procedure to begin it with.
+// Only an interrupted wait has a batch. Until its batch begins, the wait has a user procedure to
+// begin it with.
 spec fn batches_agree(threads: [ThreadState]) -> Bool {
   every state in threads {
     is_interrupted = state.context.frames[0].wait?.outcome == :interrupted
-    if state.batch_left is some(left) {
-      is_interrupted and left <= state.queue(:user).size
+    if state.is_in_batch {
+      is_interrupted
     } else {
       not is_interrupted or not state.queue(:user).is_empty()
     }
