@@ -100,8 +100,8 @@ pub unique type Dispatcher<P: Owned> {
     if fails { identical(self, old self) }
   }
 
-  // Only `queue` and timers add a procedure, and only `poll` takes one out.
-  claim every pub method except [queue, set_timer, rearm, advance_to, exit, poll] {
+  // Only `queue` and timers add a procedure, and only `poll` and `cancel` take one out.
+  claim every pub method except [queue, set_timer, rearm, cancel, advance_to, exit, poll] {
     every other: Thread {
       every level: Privilege {
         identical(@pending(other, level), (old self).pending(other, level))
@@ -115,7 +115,7 @@ pub unique type Dispatcher<P: Owned> {
   }
 
   // No record is used up but by a request, so the room that was asked for doesn't leak away.
-  claim every pub method except [reserve, release, exit, poll] {
+  claim every pub method except [reserve, release, cancel, exit, poll] {
     @free_records() == (old self).free_records()
   }
 
@@ -170,8 +170,14 @@ pub unique type Dispatcher<P: Owned> {
     if (old self).heeds_users() { @heeds_users() }
   }
 
-  // Only `poll` begins, uses up or ends a batch, so a procedure that's queued late can't join one.
-  claim every pub method except [poll] {
+  // Only canceling can leave an interrupted wait with no user procedure to begin its batch with.
+  claim every pub method except [cancel] {
+    if (old self).can_begin_batches() { @can_begin_batches() }
+  }
+
+  // Only `poll` begins, uses up or ends a batch, and `cancel` only takes from one. So a procedure
+  // that's queued late can't join one.
+  claim every pub method except [poll, cancel] {
     every other: Thread { @batch_left(other) == (old self).batch_left(other) }
   }
 
@@ -227,7 +233,7 @@ pub fn Dispatcher.new(
   claim result.number == number
   claim result.threads.size == max_threads and result.free_records() == max_records
   claim result.trace.capacity() == max_events and result.trace.history.size == 0
-  claim result.is_on_time() and result.heeds_users()
+  claim result.is_on_time() and result.heeds_users() and result.can_begin_batches()
   claim every thread: Thread { not result.has(thread) }
 
   Dispatcher {
@@ -439,6 +445,24 @@ pub fn Dispatcher.rearm(edit self, timer: Timer, take procedure: P) -> P? {
   @pool.arm(timer, procedure)
   if @pool.is_due(timer, @now) { @queue_timer(timer) }
   none
+}
+
+// Ends the timer and frees its record. Returns its procedure unless that has been handed out, and
+// then that's the procedure's one notice. Does nothing to a timer that's over.
+pub fn Dispatcher.cancel(edit self, timer: Timer) -> P? {
+  claim never allocates
+
+  if @pool.stage(timer) is none { return none }
+  Target { thread_slot: slot, level } = @pool.timer_target(timer)
+
+  // The timer ended with its thread, and its procedure is only waiting to be discarded.
+  if @threads[slot].has_exited { return none }
+
+  @log(slot, :canceled(timer.id))
+  procedure = @pool.cancel(edit @threads[slot].queue(level), timer)
+  @threads[slot].records -= 1
+  if @threads[slot].due() is none { @ready.remove(slot) }
+  procedure
 }
 
 fn Dispatcher.queue_timer(edit self, timer: Timer) {
@@ -812,14 +836,16 @@ pub fn Dispatcher.poll(edit self, thread: Thread) -> Step<P> fails Refusal {
   }
 
   // An interrupted wait's batch is the user procedures that are queued as the first one starts. The
-  // wait ends only once it has begun a batch and run all of it.
+  // wait ends only once it has begun a batch and run all of it, unless canceling left it none.
   claim every other: Thread {
     before = (old self).batch_left(other)
     if succeeds and other == thread and result is :run(call) and call.level == :user {
       @batch_left(other) is some(left)
         and left + 1 == (before else (old self).pending(other, :user).size)
     } else if succeeds and other == thread and result is :wake(:interrupted) {
-      before == 0 and @batch_left(other) is none
+      (before else (old self).pending(other, :user).size) == 0
+        and (before == 0 or not (old self).can_begin_batches())
+        and @batch_left(other) is none
     } else {
       @batch_left(other) == before
     }
@@ -1058,6 +1084,15 @@ pub spec fn Dispatcher.heeds_users(self) -> Bool {
     own_code = state.context.frames[0]
     if context.permits_user(own_code) and not state.queue(:user).is_empty() {
       own_code.wait?.outcome is not none
+    }
+  }
+}
+
+// Whether each interrupted wait has begun its batch, or has a user procedure to begin it with.
+pub spec fn Dispatcher.can_begin_batches(self) -> Bool {
+  every state in @threads {
+    if state.context.frames[0].wait?.outcome == :interrupted {
+      state.is_in_batch or not state.queue(:user).is_empty()
     }
   }
 }

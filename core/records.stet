@@ -39,6 +39,9 @@ pub spec data Queued<P: Owned> { id: ProcedureId, due_at: Ticks, procedure: P }
 // queue.
 type Record<P: Owned> {
   next: u32?,
+
+  // This means nothing unless the record is in a queue, behind another.
+  previous: u32 = 0,
   id: ProcedureId = no_id,
   target: Target = Target { thread_slot: 0, level: :user },
   due_at: Ticks = 0,
@@ -244,6 +247,7 @@ fn Pool.link(edit self, edit queue: Queue, slot: u32, take procedure: P, due_at:
   edit record = @records[slot]
   record.procedure = procedure
   record.due_at = due_at
+  record.previous = queue.last
   if record.stage is not none { record.stage = :queued }
 
   if queue.is_empty() { queue.first = slot } else { @records[queue.last].next = slot }
@@ -272,20 +276,14 @@ pub fn Pool.pop(edit self, edit queue: Queue, now: Ticks, is_discard: Bool = fal
 
   claim keeps_reservations(old self, self, none)
 
-  spec rest = Line<P> { slots: @line(target).slots[1..], queued: @queued(target)[1..] }
-  @lines = proof_only(@lines.with_item_at(line_index(target), rest))
-
   slot = queue.first else never
-  edit record = @records[slot]
-  queue.first = record.next.take()
-  queue.size -= 1
-  if queue.batch_last == slot { queue.batch_last = none }
-  queue.batch_size = proof_only(max(queue.batch_size, 1) - 1)
+  procedure = @unlink(edit queue, slot)
+  record = @records[slot]
   var delivery = Delivery {
     id: record.id,
     level: record.target.level,
     delay: now - record.due_at,
-    procedure: record.procedure.take() else never,
+    procedure,
   }
 
   if record.stage is none {
@@ -293,12 +291,41 @@ pub fn Pool.pop(edit self, edit queue: Queue, now: Ticks, is_discard: Bool = fal
     return delivery
   }
 
-  record.stage = :idle
   timer = @timer_in(slot)
   delivery.timer = timer
   if not is_discard { delivery.ticks = @schedules[slot].report(now) }
   if is_discard or @schedules[slot].period is none { @end_timer(timer) }
   delivery
+}
+
+// Takes a record's procedure out of the queue, from wherever it is.
+fn Pool.unlink(edit self, edit queue: Queue, slot: u32) -> P {
+  spec target = @records[slot].target
+  spec at = @line(target).slots.find(slot) else 0
+  spec rest = Line<P> {
+    slots: @line(target).slots.without(at),
+    queued: @queued(target).without(at),
+  }
+
+  @lines = proof_only(@lines.with_item_at(line_index(target), rest))
+  queue.batch_size =
+    proof_only(if at < queue.batch_size { queue.batch_size - 1 } else { queue.batch_size })
+
+  previous: u32? = if queue.first == slot { none } else { @records[slot].previous }
+  next = @records[slot].next.take()
+  if previous is some(before) {
+    @records[before].next = next
+    if next is some(after) { @records[after].previous = before } else { queue.last = before }
+  } else {
+    queue.first = next
+  }
+
+  queue.size -= 1
+  if queue.batch_last == slot { queue.batch_last = previous }
+
+  edit record = @records[slot]
+  if record.stage is not none { record.stage = :idle }
+  record.procedure.take() else never
 }
 
 // The record that was freed last is reused first, since it's the likeliest to be in the cache.

@@ -51,6 +51,18 @@ fn Pool.disarm(edit self, timer: Timer) -> P {
   @records[timer.slot].procedure.take() else never
 }
 
+// Frees a timer's record, and returns its procedure if it has one. `queue` is its target's.
+pub fn Pool.cancel(edit self, edit queue: Queue, timer: Timer) -> P? {
+  procedure: P? = match @stage(timer) else never {
+    :armed => @disarm(timer)
+    :queued => @unlink(edit queue, timer.slot)
+    :idle => none
+  }
+
+  @end_timer(timer)
+  procedure
+}
+
 // Frees an idle timer's record.
 pub fn Pool.end_timer(edit self, timer: Timer) {
   @by_thread.remove(@records[timer.slot].target.thread_slot, timer.slot)

@@ -20,6 +20,7 @@ pub type EventKind =
   | timer_set(ProcedureId, Ticks, Period?)             // With its first tick.
   | timer_started(ProcedureId, Privilege, Ticks, u64)  // With its delay and its ticks.
   | rearmed(ProcedureId)
+  | canceled(ProcedureId)
   | level_set(Level)
   | entered(Region)
   | left(Region)
@@ -125,6 +126,7 @@ fn describe(kind: EventKind) -> Text {
     :timer_set(id, at, none) => "set timer #{Int(id)} for {at}"
     :timer_set(id, at, some(period)) => "set timer #{Int(id)} for {at}, every {period}"
     :rearmed(id) => "rearm #{Int(id)}"
+    :canceled(id) => "cancel #{Int(id)}"
     :level_set(level) => "set level to {level}"
     :entered(region) => "enter {region} region"
     :left(region) => "leave {region} region"

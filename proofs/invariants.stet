@@ -20,16 +20,10 @@ spec fn exits_are_clean(threads: [ThreadState]) -> Bool {
   }
 }
 
-// Only an interrupted wait has a batch. Until its batch begins, the wait has a user procedure to
-// begin it with.
+// Only an interrupted wait has a batch.
 spec fn batches_agree(threads: [ThreadState]) -> Bool {
   every state in threads {
-    is_interrupted = state.context.frames[0].wait?.outcome == :interrupted
-    if state.is_in_batch {
-      is_interrupted
-    } else {
-      not is_interrupted or not state.queue(:user).is_empty()
-    }
+    if state.is_in_batch { state.context.frames[0].wait?.outcome == :interrupted }
   }
 }
 

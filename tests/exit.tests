@@ -84,6 +84,7 @@ test "exit ends a thread's timers, and their procedures are discarded" {
     """)
 
   expect kernel.next_deadline() is none
+  expect kernel.cancel(a) is none
   expect kernel.rearm(k, "X") == "X"
   d = kernel.set_timer(last, "D", at: 700)
   kernel.advance_to(7)

@@ -1,7 +1,7 @@
 import apc { Dispatcher }
 import sim
 import tasks
-import ./helpers { new_kernel, send }
+import ./helpers { drain, new_kernel, send, set }
 
 test "a reservation from another dispatcher can't take over a free or a queued record" {
   sim.allow_panics(1)
@@ -17,6 +17,16 @@ test "a reservation from another dispatcher can't take over a free or a queued r
   }) fails tasks.StopReport { .. }
 }
 
+test "nor can it take over an idle timer's record" {
+  sim.allow_panics(1)
+  expect tasks.isolated(() => {
+    var ours = new_kernel(), theirs = new_kernel()
+    _ = set(edit ours, ours.spawn(), :kernel, "ours", at: 0, period: 10)
+    _ = drain(edit ours)
+    ours.release(theirs.reserve(theirs.spawn(), :kernel))
+  }) fails tasks.StopReport { .. }
+}
+
 test "handles from a larger dispatcher are turned away" {
   var small = Dispatcher<Text>.new(max_threads: 1, max_records: 1), large = new_kernel()
   _ = small.wait(small.spawn())
@@ -24,4 +34,8 @@ test "handles from a larger dispatcher are turned away" {
   thread = large.spawn()
   expect not small.signal(large.wait(thread))
   expect small.poll(thread) fails :no_such_thread
+
+  send(edit large, thread, :user, "in the first record")
+  timer = set(edit large, thread, :user, "in the second", at: 10)
+  expect small.cancel(timer) is none and small.rearm(timer, "X") == "X"
 }

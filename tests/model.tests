@@ -131,6 +131,13 @@ pub fn Model.rearm(edit self, id: Int, procedure: Int) -> Int? {
   none
 }
 
+pub fn Model.cancel(edit self, id: Int) -> Int? {
+  timer = @timers.remove(try @timers.find_where(timer => timer.id == id))
+  @log(timer.thread, "cancel #{id}")
+  position = @queued.find_where(request => request.id == id) else return timer.armed?.procedure
+  @queued.remove(position).procedure
+}
+
 fn Model.is_idle(self, timer: ModelTimer) -> Bool {
   timer.armed is none and not @queued.any(request => request.id == timer.id)
 }

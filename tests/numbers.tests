@@ -4,7 +4,7 @@ import apc { Dispatcher }
 import runtime
 import sim
 import tasks
-import ./helpers { drain, send, start }
+import ./helpers { drain, send, set, start }
 
 fn numbered(number: Int) -> Dispatcher<Text> {
   Dispatcher<Text>.new(max_threads: 1, max_records: 2, max_events: 20, number)
@@ -63,15 +63,37 @@ test "a signal that's sent to the wrong dispatcher wakes nobody" {
   expect first.poll(thread) is :wake(:signaled)
 }
 
+test "another dispatcher's timer is treated as over" {
+  var first = numbered(1), second = numbered(2)
+  foreign = set(edit first, first.spawn(), :kernel, "theirs", at: 10, period: 10)
+  thread = second.spawn()
+  own = set(edit second, thread, :kernel, "ours", at: 10, period: 10)
+  expect foreign.id == own.id and foreign != own
+
+  armed = ("{second.trace}", second.free_records())
+  expect second.cancel(foreign) is none
+  expect ("{second.trace}", second.free_records()) == armed
+
+  second.advance_to(10)
+  expect drain(edit second) == ["ours"]
+  idle = ("{second.trace}", second.free_records())
+  expect second.rearm(foreign, "X") == "X"
+  expect ("{second.trace}", second.free_records()) == idle
+}
+
 test "another dispatcher's reservation panics, even if its id is reserved here too" {
   sim.allow_panics(1)
-  is_released = each(false, true)
+  call = each("release", "queue", "set_timer")
   expect tasks.isolated(() => {
     var first = numbered(1), second = numbered(2)
     foreign = first.reserve(first.spawn(), :user)
     own = second.reserve(second.spawn(), :kernel)
     expect foreign.id == 1 and own.id == 1
-    if is_released { second.release(foreign) } else { second.queue(foreign, "callback") }
+    match call {
+      "release" => second.release(foreign)
+      "queue" => second.queue(foreign, "callback")
+      else => _ = second.set_timer(foreign, "notice", at: 10)
+    }
   }) fails tasks.StopReport { .. }
 
   expect runtime.last_stop()?.message == "the reservation is from another dispatcher"

@@ -54,7 +54,9 @@ test "a long run agrees with the model, and reaches every case" {
 
 test "a long run with timers agrees with the model, and reaches their cases" {
   seen = run(1, steps: 20_000, max_events: trace_size, timer_share: 0.4)
-  for word in ["timer", "rearm", "ticks=2", "discard", "interrupted"] { expect seen.has(word) }
+  for word in ["timer", "rearm", "cancel", "ticks=2", "discard", "interrupted"] {
+    expect seen.has(word)
+  }
 }
 
 // Returns the words in the answers and the trace that came up. `timer_share` is the chance that a
@@ -79,7 +81,7 @@ fn run(seed: u32, steps: Int, max_events: u32, timer_share: F64) -> Set<Text> {
 
 fn Trial.step(edit self) {
   thread = @pick_thread()
-  match @rng.below(108) {
+  match @rng.below(110) {
     0 => @compare(@plain.exit(thread.id), done(() => @kernel.exit(thread)))
     1..=3 => @spawn()
     4..=19 => @reserve(thread)
@@ -98,6 +100,7 @@ fn Trial.step(edit self) {
     71..=77 => @poll(thread)
     78..=89 => @serve_one()
     90..=97 => if @pick_timer() is some(timer) { @rearm(timer) }
+    98..=99 => if @pick_timer() is some(timer) { @cancel(timer) }
     else => @finish(thread, is_mistaken: @rng.chance(0.1))
   }
 }
@@ -169,6 +172,13 @@ fn Trial.rearm(edit self, timer: Timer) {
   refused = @kernel.rearm(timer, procedure)
   expect refused == @plain.rearm(Int(timer.id), procedure)
   if refused is some(returned) { @returned.push(returned) }
+}
+
+fn Trial.cancel(edit self, timer: Timer) {
+  procedure = @kernel.cancel(timer)
+  expect procedure == @plain.cancel(Int(timer.id))
+  if procedure is some(returned) { @returned.push(returned) }
+  @update_ready()
 }
 
 fn Trial.new_procedure(edit self) -> Int {
@@ -281,6 +291,10 @@ fn Trial.shut_down(edit self) {
 fn Trial.compare(edit self, expected: Str, actual: Str) {
   expect actual == expected
   for word in actual.words() { @seen.add(word) }
+  @update_ready()
+}
+
+fn Trial.update_ready(edit self) {
   @plain.update_ready()
   @passed_over.retain((id, _) => @plain.threads.has(id) and @plain.has_work(id))
 }

@@ -33,6 +33,11 @@ test "a repeating timer merges the ticks that its thread misses, in one record" 
   kernel.finish(thread, b.id)
   :run(d) = kernel.poll(thread) else panic("D didn't start")
   expect d.procedure == "D" and d.delay == 15 and d.ticks == 2
+
+  expect kernel.cancel(timer) is none and kernel.free_records() == 1
+  expect kernel.rearm(timer, "E") == "E"
+  kernel.finish(thread, d.id)
+  expect "{kernel.trace}".ends_with("| cancel #1\n  75 thread 1  finish #1")
 }
 
 test "only an idle timer can be rearmed" {
@@ -55,6 +60,36 @@ test "rearming puts a timer behind the others that are due at the same time" {
   expect kernel.rearm(timer, "C") is none
   kernel.advance_to(10)
   expect drain(edit kernel) == ["B", "C"]
+}
+
+test "a timer's cost doesn't grow with its ticks, and a tick beyond the clock's range never comes" {
+  var kernel = traced_kernel(max_records: 1)
+  thread = kernel.spawn()
+  far = 1_000_000_000_000_000
+  first = set(edit kernel, thread, :kernel, "A", at: 1, period: 1)
+  kernel.advance_to(far)
+  :run(a) = kernel.poll(thread) else panic("A didn't start")
+  expect a.ticks == far and kernel.cancel(first) is none
+  kernel.finish(thread, a.id)
+
+  second = set(edit kernel, thread, :kernel, "B", at: far, period: Int.max_value())
+  expect kernel.cancel(first) is none
+  expect run(edit kernel, thread) == ("B", 0, 1)
+  expect kernel.rearm(second, "C") is none
+  expect kernel.next_deadline() is none
+  expect kernel.cancel(second) == "C"
+}
+
+test "a procedure that's waiting for a tick that never comes is discarded at exit" {
+  var kernel = new_kernel()
+  thread = kernel.spawn()
+  timer = set(edit kernel, thread, :kernel, "A", at: 0, period: 1)
+  kernel.advance_to(Int.max_value())
+  expect run(edit kernel, thread) == ("A", Int.max_value(), u64(1) << 63)
+  expect kernel.rearm(timer, "B") is none
+  expect kernel.poll(thread) is :nothing
+  kernel.exit(thread)
+  expect kernel.poll(thread) is :discard(call) and call.procedure == "B" and call.delay == 0
 }
 
 test "making a period below 1 panics" {

@@ -17,6 +17,7 @@ test "a timer borrows its sleeping thread once the clock reaches it" {
   expect kernel.free_records() == 8
   kernel.finish(thread, call.id)
   expect kernel.next_deadline() == 50
+  expect kernel.cancel(timer) is none
   expect "{kernel.trace}" == """
        0 thread 1  spawn
        0 thread 1  reserve service #1
