@@ -5,6 +5,7 @@ import random
 
 const thread_count = 100_000
 const procedure_count = 3_000_000
+const timer_count = 1_000_000
 
 fn main() {
   time("procedures that borrow one sleeping thread", procedure_count, borrow_one_thread)
@@ -13,6 +14,9 @@ fn main() {
   time("procedures discarded from one thread", procedure_count, discard_backlog)
   time("timeouts among many sleeping threads", 10 * thread_count, time_out_waits)
   time("signals among many sleeping threads", 10 * thread_count, signal_waits)
+  time("runs of repeating timers, one for each thread", 10 * thread_count, repeat_timers)
+  time("timers canceled from one queue, in any order", timer_count, cancel_backlog)
+  time("timers ended by their threads' exits", timer_count, exit_with_timers)
 }
 
 // The time includes making the dispatcher.
@@ -135,6 +139,76 @@ fn signal_waits(count: u32) {
   }
 
   verify(threads.all(thread => kernel.status(thread).level == :service), "a wait changed a level")
+}
+
+// The clock jumps, so most runs report many ticks. Each timer's procedure is its period.
+fn repeat_timers(count: u32) {
+  var kernel = Dispatcher<Int>.new(thread_count, max_records: thread_count), rng = random.new(4)
+  for _ in 0..thread_count {
+    reservation = kernel.reserve(kernel.spawn(), :kernel)
+    period = 1 + rng.below(1_000_000)
+    _ = kernel.set_timer(reservation, period, at: period, period)
+  }
+
+  var ticks = List.filled(thread_count, 0), runs = 0
+  while runs < count {
+    thread = kernel.next_ready() else {
+      kernel.advance_to(kernel.now + rng.below(2_000_000))
+      continue
+    }
+
+    :run(call) = kernel.poll(thread) else panic("a timer didn't start")
+    ticks[thread.id - 1] += Int(call.ticks)
+    verify(ticks[thread.id - 1] == kernel.now / call.procedure, "a tick was lost or repeated")
+    timer = call.timer else panic("a timer ran as a plain procedure")
+    verify(kernel.rearm(timer, call.procedure) is none, "a timer wasn't idle")
+    kernel.finish(thread, call.id)
+    runs += 1
+  }
+}
+
+// They're all in the batch of a wait, which ends once they're gone.
+fn cancel_backlog(count: u32) {
+  var kernel = Dispatcher<Int>.new(max_threads: 1, max_records: count + 1), rng = random.new(5)
+  thread = kernel.spawn()
+  send(edit kernel, thread, :user, -1)
+  var timers = List.filled_by(count, number => {
+    reservation = kernel.reserve(thread, :user)
+    (Int(number), kernel.set_timer(reservation, number, at: rng.below(1_000_000)))
+  })
+
+  kernel.advance_to(1_000_000)
+  _ = kernel.wait(thread, is_interruptible: true)
+  :run(call) = kernel.poll(thread) else panic("the batch didn't begin")
+  send(edit kernel, thread, :user, -2)
+  rng.shuffle(edit timers)
+  for (number, timer) in timers { verify(kernel.cancel(timer) == number, "a notice was lost") }
+  kernel.finish(thread, call.id)
+  verify(kernel.poll(thread) is :wake(:interrupted), "a wait outlasted its batch")
+}
+
+// An exit mustn't take time for other threads' timers.
+fn exit_with_timers(count: u32) {
+  var kernel = Dispatcher<Int>.new(thread_count, max_records: count), rng = random.new(6)
+  threads = List.filled_by(thread_count, _ => kernel.spawn())
+  for number in 0..count {
+    reservation = kernel.reserve(threads[number % thread_count], :service)
+    _ = kernel.set_timer(reservation, number, at: 1 + rng.below(1_000_000), period: 10)
+  }
+
+  for first, thread in threads {
+    kernel.exit(thread)
+    for number in first..count by thread_count {
+      verify(
+        kernel.poll(thread) is :discard(call) and call.procedure == number,
+        "a notice was lost",
+      )
+    }
+
+    verify(kernel.poll(thread) is :gone, "a thread outlived its timers")
+  }
+
+  verify(kernel.free_records() == count and kernel.next_deadline() is none, "a timer was left")
 }
 
 fn send(edit kernel: Dispatcher<Int>, thread: Thread, level: Privilege, procedure: Int) {
