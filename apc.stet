@@ -931,7 +931,7 @@ pub fn Dispatcher.finish(edit self, thread: Thread, id: ProcedureId) fails Refus
   @mark_if_ready(slot)
 }
 
-fn Dispatcher.start(edit self, slot: u32, level: Privilege) -> Delivery<P> {
+inline fn Dispatcher.start(edit self, slot: u32, level: Privilege) -> Delivery<P> {
   proved require slot < @threads.size and @threads[slot].can_deliver(level)
   proved require not @ready.has(slot)
 
@@ -962,7 +962,7 @@ fn Dispatcher.discard(edit self, slot: u32, level: Privilege) -> Delivery<P> {
   delivery
 }
 
-fn Dispatcher.dequeue(edit self, slot: u32, level: Privilege) -> Delivery<P> {
+inline fn Dispatcher.dequeue(edit self, slot: u32, level: Privilege) -> Delivery<P> {
   proved require slot < @threads.size and not @threads[slot].queue(level).is_empty()
   proved require not @ready.has(slot)
 

@@ -257,7 +257,12 @@ fn Pool.link(edit self, edit queue: Queue, slot: u32, take procedure: P, due_at:
 
 // Takes the oldest procedure out of the queue, and frees its record. A repeating timer keeps its
 // record instead, unless the procedure is to be discarded.
-pub fn Pool.pop(edit self, edit queue: Queue, now: Ticks, is_discard: Bool = false) -> Delivery<P> {
+pub inline fn Pool.pop(
+  edit self,
+  edit queue: Queue,
+  now: Ticks,
+  is_discard: Bool = false,
+) -> Delivery<P> {
   spec target = (old self).first_target(old queue)
 
   proved require @is_queue_of(target, queue) and not queue.is_empty()
@@ -299,7 +304,7 @@ pub fn Pool.pop(edit self, edit queue: Queue, now: Ticks, is_discard: Bool = fal
 }
 
 // Takes a record's procedure out of the queue, from wherever it is.
-fn Pool.unlink(edit self, edit queue: Queue, slot: u32) -> P {
+inline fn Pool.unlink(edit self, edit queue: Queue, slot: u32) -> P {
   spec target = @records[slot].target
   spec at = @line(target).slots.find(slot) else 0
   spec rest = Line<P> {
