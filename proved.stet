@@ -6,7 +6,8 @@
 must only panic explicitly
 
 import ./apc {
-  Dispatcher, Level, Privilege, ProcedureId, Region, Reservation, Step, Thread, Ticks, Wait,
+  Dispatcher, Level, Period, Privilege, ProcedureId, Queued, Region, Reservation, Step, Thread,
+  Ticks, Timer, Wait,
 }
 
 // Dispatchers with different numbers never have a handle in common. A dispatcher has each handle as
@@ -17,6 +18,7 @@ pub proof fn handles_are_not_shared(ours: Dispatcher<Int>, theirs: Dispatcher<In
 
   claim every thread: Thread { not (ours.has(thread) and theirs.has(thread)) }
   claim every wait: Wait { not (ours.has_wait(wait) and theirs.has_wait(wait)) }
+  claim every timer: Timer { not (ours.has_timer(timer) and theirs.has_timer(timer)) }
   claim every reservation: Reservation {
     not (ours.honors(reservation) and theirs.honors(reservation))
   }
@@ -29,6 +31,9 @@ pub type Call =
   | reserve(Thread, Privilege)
   | queue(Size, Int)  // With the position of a reservation that the host holds, and a procedure.
   | release(Size)
+  | set_timer(Size, Int, Ticks, Period?)
+  | rearm(Timer, Int)
+  | cancel(Timer)
   | set_level(Thread, Level)
   | enter(Thread, Region)
   | leave(Thread, Region)
@@ -39,7 +44,7 @@ pub type Call =
   | poll_next_ready
   | finish(Thread, ProcedureId)
 
-// A host that keeps a diary of one thread's procedures of one level.
+// A host that keeps a diary of one thread's plain procedures of one level.
 pub type Host {
   kernel: Dispatcher<Int>,
   reservations: List<Reservation> = [],
@@ -50,24 +55,32 @@ pub type Host {
 
   // The diary also follows the thread's user procedures. Whenever a wait starts its first one, all
   // that are pending are added to `users_let_in`, and `is_in_batch` is true until that wait ends.
+  // One that's canceled before its turn is struck out.
   users_let_in: ProofOnly<List<Int>> = proof_only([]),
   users_run: ProofOnly<List<Int>> = proof_only([]),
   is_in_batch: ProofOnly<Bool> = proof_only(false),
 }
 
-spec fn Host.is_sound(self) -> Bool {
-  @queued == @handed_out + @kernel.pending(@thread, @level).map(waiting => waiting.procedure)
+spec fn Host.is_sound(self) -> Bool { @is_sound_but_for_line() and @kernel.tracks(@thread) }
+
+spec fn Host.is_sound_but_for_line(self) -> Bool {
+  @queued == @handed_out + plain(@kernel.pending(@thread, @level))
     and @is_in_batch == (@kernel.batch_left(@thread) is not none)
     and @users_let_in
       == @users_run + @pending_users().first_items(@kernel.batch_left(@thread) else 0)
     and @kernel.is_on_time()
     and @kernel.heeds_users()
-    and @kernel.tracks(@thread)
+    and @kernel.heeds_timers()
 }
 
-spec fn Host.pending_users(self) -> [Int] {
-  @kernel.pending(@thread, :user).map(waiting => waiting.procedure)
+// The procedures that aren't a timer's.
+spec fn plain(pending: [Queued<Int>]) -> [Int] {
+  procedures(pending.filter(waiting => waiting.timer is none))
 }
+
+spec fn procedures(pending: [Queued<Int>]) -> [Int] { pending.map(waiting => waiting.procedure) }
+
+spec fn Host.pending_users(self) -> [Int] { procedures(@kernel.pending(@thread, :user)) }
 
 // Makes any calls on a new dispatcher, while it watches any one thread and level.
 pub fn run(
@@ -83,14 +96,13 @@ pub fn run(
 
   // What has been run or discarded, followed by what's still pending, is just what was queued. So
   // nothing is lost, repeated, made up or out of order.
-  claim result.queued
-    == result.handed_out + result.kernel.pending(thread, level).map(waiting => waiting.procedure)
+  claim result.queued == result.handed_out + plain(result.kernel.pending(thread, level))
 
   // Once the thread is gone, all of it has been handed out.
   claim if not result.kernel.has(thread) { result.handed_out == result.queued }
 
   // An interrupted wait runs no user procedure but those that were pending when its first one
-  // started, and has run them all by the time that it ends.
+  // started, and by the time that it ends it has run all of those that weren't canceled.
   claim result.users_run.size <= result.users_let_in.size
     and result.users_run == result.users_let_in[..result.users_run.size]
   claim if not result.is_in_batch { result.users_run == result.users_let_in }
@@ -98,6 +110,9 @@ pub fn run(
   // No wait has outlasted its deadline or a user procedure that it permits, and `next_ready` won't
   // miss the thread.
   claim result.kernel.is_on_time() and result.kernel.heeds_users() and result.kernel.tracks(thread)
+
+  // No armed timer has outlasted its tick or its thread.
+  claim result.kernel.heeds_timers()
 
   var host = Host {
     kernel: Dispatcher<Int>.new(max_threads, max_records, max_events),
@@ -115,22 +130,28 @@ pub fn run(
 }
 
 fn Host.make(edit self, call: Call) {
-  claim if (old self).is_sound() { @is_sound() }
+  proved require @is_sound()
+  claim @is_sound()
 
   match call {
     :spawn => _ = @kernel.spawn()
-    :exit(thread) => @kernel.exit(thread)
+    :exit(thread) => @exit(thread)
     :reserve(thread, level) => @reservations.push(@kernel.reserve(thread, level))
     :queue(at, procedure) => if at < @reservations.size {
       @queue(@reservations.remove(at), procedure)
     }
     :release(at) => if at < @reservations.size { @kernel.release(@reservations.remove(at)) }
+    :set_timer(position, procedure, at, period) => if position < @reservations.size {
+      @set_timer(@reservations.remove(position), procedure, at, period)
+    }
+    :rearm(timer, procedure) => @rearm(timer, procedure)
+    :cancel(timer) => @cancel(timer)
     :set_level(thread, level) => _ = @kernel.set_level(thread, level)
     :enter(thread, region) => @kernel.enter(thread, region)
     :leave(thread, region) => @kernel.leave(thread, region)
     :wait(thread, deadline, opts_in) => _ = @kernel.wait(thread, deadline, opts_in)
     :signal(wait) => _ = @kernel.signal(wait)
-    :advance_to(time) => @kernel.advance_to(time)
+    :advance_to(time) => @advance_to(time)
     :poll(thread) => @poll(thread)
     :poll_next_ready => if @kernel.next_ready() is some(thread) { @poll(thread) }
     :finish(thread, id) => @kernel.finish(thread, id)
@@ -138,19 +159,127 @@ fn Host.make(edit self, call: Call) {
 }
 
 fn Host.queue(edit self, take reservation: Reservation, procedure: Int) {
-  claim if (old self).is_sound() { @is_sound() }
+  proved require @is_sound()
+  claim @is_sound()
 
   spec is_watched = @kernel.is_reserved_for(reservation, @thread, @level)
   @queued = proof_only(if is_watched { @queued + [procedure] } else { @queued })
   @kernel.queue(reservation, procedure)
 }
 
+fn Host.exit(edit self, thread: Thread) {
+  proved require @is_sound()
+  claim @is_sound()
+
+  @kernel.exit(thread)
+  proof timers_are_not_plain(old self, self)
+}
+
+fn Host.advance_to(edit self, time: Ticks) {
+  proved require @is_sound()
+  claim @is_sound()
+
+  @kernel.advance_to(time)
+  proof timers_are_not_plain(old self, self)
+}
+
+fn Host.set_timer(
+  edit self,
+  take reservation: Reservation,
+  procedure: Int,
+  at: Ticks,
+  period: Period?,
+) {
+  proved require @is_sound()
+  claim @is_sound()
+
+  _ = @kernel.set_timer(reservation, procedure, at, period)
+  proof timers_are_not_plain(old self, self)
+}
+
+fn Host.rearm(edit self, timer: Timer, procedure: Int) {
+  proved require @is_sound()
+  claim @is_sound()
+
+  _ = @kernel.rearm(timer, procedure)
+  proof timers_are_not_plain(old self, self)
+}
+
+fn Host.cancel(edit self, timer: Timer) {
+  proved require @is_sound()
+  claim @is_sound()
+
+  spec pending = @kernel.pending(@thread, @level)
+  spec place = @kernel.place_of(timer, @thread, @level)
+  spec users = @kernel.pending(@thread, :user)
+  spec user_place = @kernel.place_of(timer, @thread, :user)
+  spec left = @kernel.batch_left(@thread) else 0
+  prove 0 <= left <= users.size
+  _ = @kernel.cancel(timer)
+  proof if place is some(at) { removing_keeps_plain(pending, at) }
+  proof if user_place is some(at) { removing_keeps_batch(@users_run, users, left, at) }
+  @users_let_in = proof_only(
+    if user_place is some(at) and at < left {
+      @users_let_in.without(@users_run.size + at)
+    } else {
+      @users_let_in
+    }
+  )
+}
+
+proof fn removing_keeps_plain(pending: [Queued<Int>], at: Int) {
+  require pending.get(at)?.timer is not none
+  claim plain(pending.without(at)) == plain(pending)
+
+  prove identical(pending, pending[..at] + [pending[at]] + pending[at + 1..])
+  prove identical(pending.without(at), pending[..at] + pending[at + 1..])
+}
+
+proof fn removing_keeps_batch(done: [Int], users: [Queued<Int>], left: Int, at: Int) {
+  require 0 <= at < users.size and 0 <= left <= users.size
+
+  spec before = procedures(users)
+  spec after = procedures(users.without(at))
+  claim if at < left {
+    (done + before.first_items(left)).without(done.size + at) == done + after.first_items(left - 1)
+  } else {
+    after.first_items(left) == before.first_items(left)
+  }
+
+  prove after == before.without(at)
+}
+
+// Adding timers' procedures to the queues changes neither the plain ones nor those at the front.
+proof fn timers_are_not_plain(before: Host, after: Host) {
+  require after.thread == before.thread and after.level == before.level
+  require every level: Privilege {
+    earlier = before.kernel.pending(before.thread, level)
+    later = after.kernel.pending(before.thread, level)
+    later.size >= earlier.size and every i, waiting in later {
+      if i < earlier.size { identical(waiting, earlier[i]) } else { waiting.timer is not none }
+    }
+  }
+
+  claim plain(after.kernel.pending(after.thread, after.level))
+    == plain(before.kernel.pending(before.thread, before.level))
+  claim before.pending_users().is_prefix_of(after.pending_users())
+
+  earlier = before.kernel.pending(before.thread, before.level)
+  later = after.kernel.pending(before.thread, before.level)
+  prove identical(later, earlier + later[earlier.size..])
+  prove later[earlier.size..].filter(waiting => waiting.timer is none).size == 0
+}
+
+// `next_ready` may have just taken the thread out of line.
 fn Host.poll(edit self, thread: Thread) {
+  proved require @is_sound_but_for_line() and (thread == @thread or @kernel.tracks(@thread))
+  claim @is_sound()
+
   spec users = @pending_users()
   step = @kernel.poll(thread)
   if thread != @thread { return }
 
-  if step is :run(call) | :discard(call) and call.level == @level {
+  if step is :run(call) | :discard(call) and call.level == @level and call.timer is none {
     @handed_out = proof_only(@handed_out + [call.procedure])
   }
 

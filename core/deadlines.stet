@@ -49,15 +49,18 @@ pub fn Deadlines.add(edit self, key: Size, deadline: Ticks) {
 
   proof has_room(@tree, key)
   @tree.size += 1
-  @added += 1
+  @added = @added.checked_add(1) else overflow_order()
   @tree.sift_up(@tree.size - 1, Entry { deadline, order: @added, key })
 }
+
+// It would take centuries to get here, at a deadline each nanosecond.
+fn overflow_order() -> never { panic("more than 2^63 deadlines were set") }
 
 // Does nothing if the key has no deadline.
 pub fn Deadlines.remove(edit self, key: Size) {
   proved require key < @key_count()
   claim never panics
-  claim @get(key) is none
+  claim @get(key) is none and @size() == (old self).size() - Int((old self).get(key) is not none)
   claim every other: Int { other == key or @get(other) == (old self).get(other) }
 
   hole = replace(edit @tree.positions[key], absent)
@@ -82,6 +85,7 @@ pub fn Deadlines.pop_expired(edit self, now: Ticks) -> Size? {
     }
   }
 
+  claim if result is some(key) { (old self).get(key) == (old self).earliest() }
   claim every other: Int { result == other or @get(other) == (old self).get(other) }
   claim @size() == (old self).size() - Int(result is not none)
 
@@ -92,6 +96,20 @@ pub fn Deadlines.pop_expired(edit self, now: Ticks) -> Size? {
 
 // The key of the earliest deadline, if that has been reached.
 pub fn Deadlines.first_expired(self, now: Ticks) -> Size? {
+  claim if result is some(key) {
+    key == @first_key() and @get(key) is some(first) and first <= now and @size() > 0
+  }
+
+  claim every other: Int {
+    if @get(other) is some(deadline) {
+      if result is some(key) {
+        @get(key) is some(first) and first <= deadline
+      } else {
+        deadline > now
+      }
+    }
+  }
+
   if (try @earliest()) > now { return none }
   @tree.entries[0].key
 }

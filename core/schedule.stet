@@ -13,6 +13,9 @@ pub fn Schedule.is_due(self, now: Ticks) -> Bool { @next_tick is some(tick) and 
 // Counts the ticks that the clock has reached, and moves past them. There can be 2^63, which is one
 // too many for an Int.
 pub fn Schedule.report(edit self, now: Ticks) -> u64 {
+  claim never panics
+  claim is_report(old self, self, now, result)
+
   if not @is_due(now) { return 0 }
   first = @next_tick.take() else never
   period = @period else return 1
@@ -20,4 +23,25 @@ pub fn Schedule.report(edit self, now: Ticks) -> u64 {
   latest = first + missed * period
   if latest <= Int.max_value() - period { @next_tick = latest + period }
   u64(missed) + 1
+}
+
+// Whether `count` is just the unreported ticks that the clock has reached, and the schedule has
+// moved past just those.
+pub spec fn is_report(before: Schedule, after: Schedule, now: Ticks, count: Int) -> Bool {
+  if before.next_tick is some(first) and first <= now {
+    after.period == before.period
+      and if before.period is some(period) {
+        next = first + count * period
+        next - period <= now < next
+          and if next <= Int.max_value() {
+            after.next_tick == next
+          } else {
+            after.next_tick is none
+          }
+      } else {
+        count == 1 and after.next_tick is none
+      }
+  } else {
+    count == 0 and after == before
+  }
 }

@@ -59,14 +59,32 @@ spec fn is_settling(before: ThreadState, after: ThreadState, depth: Int, outcome
     }
 }
 
-// All that has changed in the thread is that some of its waits may have timed out.
-spec fn only_timed_out(before: ThreadState, after: ThreadState) -> Bool {
-  identical(after, ThreadState { ..before, context: after.context })
+// All that has changed in the thread is that procedures may have joined its queues, and that some
+// of its waits may have timed out or been interrupted.
+spec fn only_caught_up(before: ThreadState, after: ThreadState) -> Bool {
+  identical(after, ThreadState { ..before, context: after.context, queues: after.queues })
+    and after.queue(:user).batch_size == before.queue(:user).batch_size
     and after.context.depth == before.context.depth
     and every i, frame in before.context.frames {
       after.context.frames[i] == frame
         or after.context.frames[i] == Frame { ..frame, wait: settled(frame.wait, :timed_out) }
+        or (i == 0
+          and after.context.frames[i] == Frame { ..frame, wait: settled(frame.wait, :interrupted) })
     }
+}
+
+// The outcome of the wait that the thread's own code is in.
+spec fn own_outcome(state: ThreadState) -> Outcome? { state.context.frames[0].wait?.outcome }
+
+// A live thread's timer is queued only once its tick has come, and its delay counts from that tick.
+spec fn none_is_early<P: Owned>(threads: [ThreadState], pool: Pool<P>, now: Ticks) -> Bool {
+  every timer: Timer {
+    if pool.timer(timer) is some(state)
+        and state.due_at is some(time)
+        and threads.get(state.target.thread_slot)?.has_exited == false {
+      state.schedule.next_tick == time and time <= now
+    }
+  }
 }
 
 // Each thread counts the records that are for it, and has the ends of its own queues.
@@ -76,5 +94,70 @@ spec fn pool_agrees<P: Owned>(threads: [ThreadState], pool: Pool<P>) -> Bool {
       if threads.get(target.thread_slot) is some(state) {
         pool.is_queue_of(target, state.queue(target.level))
       }
+    }
+}
+
+// No timer comes after all of them.
+spec fn turn_of<P: Owned>(pool: Pool<P>, timer: Timer?) -> Int {
+  if timer is some(named) and pool.timer(named) is some(state) { state.turn } else { pool.turns() }
+}
+
+// The clock and the counters are as they were, and the trace has only been added to.
+spec fn only_delivery_changed<P: Owned>(before: Dispatcher<P>, after: Dispatcher<P>) -> Bool {
+  after.number == before.number
+    and identical(after.vacant, before.vacant)
+    and after.last_thread_id == before.last_thread_id
+    and after.last_wait_id == before.last_wait_id
+    and after.now == before.now
+    and after.threads.size == before.threads.size
+    and after.trace.continues(before.trace)
+}
+
+// The threads, their deadlines and their line are as a procedure that was queued for the target
+// leaves them.
+spec fn has_received<P: Owned>(
+  before: Dispatcher<P>,
+  after: Dispatcher<P>,
+  target: Target,
+) -> Bool {
+  slot = target.thread_slot
+  was = before.threads.get(slot) else return false
+  state = after.threads.get(slot) else return false
+  is_interrupted = target.level == :user and was.context.invites_user()
+  queued_only = ThreadState { ..was, queues: state.queues }
+  (if is_interrupted {
+    is_settling(queued_only, state, 0, :interrupted)
+  } else {
+    identical(state, queued_only)
+  })
+    and state.queue(:user).batch_size == was.queue(:user).batch_size
+    and (every other, earlier in before.threads {
+      other == slot or identical(after.threads.get(other), some(earlier))
+    })
+    and (every other in 0..before.threads.size {
+      after.ready.has(other) == (before.ready.has(other) or (other == slot and state.has_work()))
+    })
+    and after.deadlines.size() <= before.deadlines.size()
+    and every key: Int {
+      is_dropped = is_interrupted and key == slot * waits_per_thread
+      after.deadlines.get(key) == if is_dropped { none } else { before.deadlines.get(key) }
+    }
+}
+
+// All that has changed is that some timers of the thread in that slot were queued or released.
+spec fn only_cleaned_up<P: Owned>(before: Dispatcher<P>, after: Dispatcher<P>, slot: u32) -> Bool {
+  adds_only_timers(before.pool, after.pool)
+    and frees_only_idle_timers(before.pool, after.pool, slot)
+    and records.keeps_reservations(before.pool, after.pool, none)
+    and after.pool.last_id == before.pool.last_id
+    and (every key: Int { after.deadlines.get(key) == before.deadlines.get(key) })
+    and every other, was in before.threads {
+      after.threads.get(other) is some(state)
+        and if other == slot {
+          identical(state, ThreadState { ..was, queues: state.queues, records: state.records })
+            and after.ready.has(slot) == state.has_work()
+        } else {
+          identical(state, was) and after.ready.has(other) == before.ready.has(other)
+        }
     }
 }
