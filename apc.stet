@@ -1400,6 +1400,15 @@ pub spec fn Dispatcher.is_idle(self, timer: Timer) -> Bool {
 // The procedure that the timer was last given, unless that has come back.
 pub spec fn Dispatcher.procedure_of(self, timer: Timer) -> P? { (try @pool.timer(timer)).procedure }
 
+// The timer's first unreported tick, if it has a record and that tick is in the clock's range.
+pub spec fn Dispatcher.next_tick_of(self, timer: Timer) -> Ticks? {
+  (try @pool.timer(timer)).schedule.next_tick
+}
+
+pub spec fn Dispatcher.period_of(self, timer: Timer) -> Period? {
+  (try @pool.timer(timer)).schedule.period
+}
+
 // Where the timer's procedure is among those that are pending, if it's there and can be canceled.
 pub spec fn Dispatcher.place_of(self, timer: Timer, thread: Thread, level: Privilege) -> Int? {
   state = try @pool.timer(timer)

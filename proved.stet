@@ -44,7 +44,7 @@ pub type Call =
   | poll_next_ready
   | finish(Thread, ProcedureId)
 
-// A host that keeps a diary of one thread's plain procedures of one level.
+// A host that keeps a diary of one thread's plain procedures of one level, and of one timer.
 pub type Host {
   kernel: Dispatcher<Int>,
   reservations: List<Reservation> = [],
@@ -59,6 +59,45 @@ pub type Host {
   users_let_in: ProofOnly<List<Int>> = proof_only([]),
   users_run: ProofOnly<List<Int>> = proof_only([]),
   is_in_batch: ProofOnly<Bool> = proof_only(false),
+
+  // The procedures that the timer has accepted, and those that have come back in any way.
+  timer: Timer,
+  given: ProofOnly<List<Int>> = proof_only([]),
+  returned: ProofOnly<List<Int>> = proof_only([]),
+  tally: ProofOnly<Tally> = proof_only(Tally {}),
+}
+
+// What the timer was set for, the sum of the ticks that its runs have reported, and when it last
+// ran.
+spec data Tally { at: Int = 0, period: Period? = none, reported: Int = 0, last_run: Int = -1 }
+
+// Whether the ticks that have been reported are just those that had come by the last run.
+spec fn Tally.is_exact(self) -> Bool {
+  if @last_run < 0 { return @reported == 0 }
+  period = @period else return @reported == 1 and @at <= @last_run
+  @reported >= 1 and @at + (@reported - 1) * period <= @last_run < @at + @reported * period
+}
+
+// Whether the timer's next tick is the first that hasn't been reported, counting from `at`.
+spec fn Host.has_no_drift(self) -> Bool {
+  next = @tally.at + @tally.reported * (@tally.period else 0)
+  @kernel.period_of(@timer) == @tally.period
+    and (@tally.period is not none or @tally.reported == 0)
+    and if next <= Int.max_value() {
+      @kernel.next_tick_of(@timer) == next
+    } else {
+      @kernel.next_tick_of(@timer) is none
+    }
+}
+
+spec fn Host.timer_is_sound(self) -> Bool {
+  @given == @returned + listed(@kernel.procedure_of(@timer))
+    and @tally.is_exact()
+    and (not @kernel.has_timer(@timer) or @has_no_drift())
+}
+
+spec fn listed(procedure: Int?) -> [Int] {
+  if procedure is some(value) { [value] } else { [] }
 }
 
 spec fn Host.is_sound(self) -> Bool { @is_sound_but_for_line() and @kernel.tracks(@thread) }
@@ -66,8 +105,7 @@ spec fn Host.is_sound(self) -> Bool { @is_sound_but_for_line() and @kernel.track
 spec fn Host.is_sound_but_for_line(self) -> Bool {
   @queued == @handed_out + plain(@kernel.pending(@thread, @level))
     and @is_in_batch == (@kernel.batch_left(@thread) is not none)
-    and @users_let_in
-      == @users_run + @pending_users().first_items(@kernel.batch_left(@thread) else 0)
+    and @users_let_in == @users_run + @rest_of_batch()
     and @kernel.is_on_time()
     and @kernel.heeds_users()
     and @kernel.heeds_timers()
@@ -80,9 +118,13 @@ spec fn plain(pending: [Queued<Int>]) -> [Int] {
 
 spec fn procedures(pending: [Queued<Int>]) -> [Int] { pending.map(waiting => waiting.procedure) }
 
+spec fn Host.rest_of_batch(self) -> [Int] {
+  @pending_users().first_items(@kernel.batch_left(@thread) else 0)
+}
+
 spec fn Host.pending_users(self) -> [Int] { procedures(@kernel.pending(@thread, :user)) }
 
-// Makes any calls on a new dispatcher, while it watches any one thread and level.
+// Makes any calls on a new dispatcher, while it watches any one thread, level and timer.
 pub fn run(
   max_threads: u32,
   max_records: u32,
@@ -90,6 +132,7 @@ pub fn run(
   calls: [Call],
   thread: Thread,
   level: Privilege,
+  timer: Timer,
 ) -> Host {
   // No call hangs.
   claim terminates
@@ -114,14 +157,23 @@ pub fn run(
   // No armed timer has outlasted its tick or its thread.
   claim result.kernel.heeds_timers()
 
+  // Each procedure that the timer accepted has come back once, in order, but for one that it holds.
+  claim result.given == result.returned + listed(result.kernel.procedure_of(timer))
+
+  // Its runs have reported each tick once, and none early, and the next is still on its schedule.
+  claim result.tally.is_exact()
+  claim if result.kernel.has_timer(timer) { result.has_no_drift() }
+
   var host = Host {
     kernel: Dispatcher<Int>.new(max_threads, max_records, max_events),
     thread,
     level,
+    timer,
   }
 
   for call in calls {
     invariant host.is_sound() and host.thread == thread and host.level == level
+    invariant host.timer_is_sound() and host.timer == timer
 
     host.make(call) catch _ {}
   }
@@ -132,6 +184,7 @@ pub fn run(
 fn Host.make(edit self, call: Call) {
   proved require @is_sound()
   claim @is_sound()
+  claim if (old self).timer_is_sound() { @timer_is_sound() }
 
   match call {
     :spawn => _ = @kernel.spawn()
@@ -161,6 +214,7 @@ fn Host.make(edit self, call: Call) {
 fn Host.queue(edit self, take reservation: Reservation, procedure: Int) {
   proved require @is_sound()
   claim @is_sound()
+  claim if (old self).timer_is_sound() { @timer_is_sound() }
 
   spec is_watched = @kernel.is_reserved_for(reservation, @thread, @level)
   @queued = proof_only(if is_watched { @queued + [procedure] } else { @queued })
@@ -170,6 +224,7 @@ fn Host.queue(edit self, take reservation: Reservation, procedure: Int) {
 fn Host.exit(edit self, thread: Thread) {
   proved require @is_sound()
   claim @is_sound()
+  claim if (old self).timer_is_sound() { @timer_is_sound() }
 
   @kernel.exit(thread)
   proof timers_are_not_plain(old self, self)
@@ -178,6 +233,7 @@ fn Host.exit(edit self, thread: Thread) {
 fn Host.advance_to(edit self, time: Ticks) {
   proved require @is_sound()
   claim @is_sound()
+  claim if (old self).timer_is_sound() { @timer_is_sound() }
 
   @kernel.advance_to(time)
   proof timers_are_not_plain(old self, self)
@@ -192,22 +248,30 @@ fn Host.set_timer(
 ) {
   proved require @is_sound()
   claim @is_sound()
+  claim if (old self).timer_is_sound() { @timer_is_sound() }
 
-  _ = @kernel.set_timer(reservation, procedure, at, period)
+  timer = @kernel.set_timer(reservation, procedure, at, period)
   proof timers_are_not_plain(old self, self)
+  if timer == @timer {
+    @given = proof_only(@given + [procedure])
+    @tally = proof_only(Tally { at, period })
+  }
 }
 
 fn Host.rearm(edit self, timer: Timer, procedure: Int) {
   proved require @is_sound()
   claim @is_sound()
+  claim if (old self).timer_is_sound() { @timer_is_sound() }
 
-  _ = @kernel.rearm(timer, procedure)
+  refused = @kernel.rearm(timer, procedure)
   proof timers_are_not_plain(old self, self)
+  if timer == @timer and refused is none { @given = proof_only(@given + [procedure]) }
 }
 
 fn Host.cancel(edit self, timer: Timer) {
   proved require @is_sound()
   claim @is_sound()
+  claim if (old self).timer_is_sound() { @timer_is_sound() }
 
   spec pending = @kernel.pending(@thread, @level)
   spec place = @kernel.place_of(timer, @thread, @level)
@@ -215,7 +279,8 @@ fn Host.cancel(edit self, timer: Timer) {
   spec user_place = @kernel.place_of(timer, @thread, :user)
   spec left = @kernel.batch_left(@thread) else 0
   prove 0 <= left <= users.size
-  _ = @kernel.cancel(timer)
+  procedure = @kernel.cancel(timer)
+  if timer == @timer { @returned = proof_only(@returned + listed(procedure)) }
   proof if place is some(at) { removing_keeps_plain(pending, at) }
   proof if user_place is some(at) { removing_keeps_batch(@users_run, users, left, at) }
   @users_let_in = proof_only(
@@ -249,9 +314,10 @@ proof fn removing_keeps_batch(done: [Int], users: [Queued<Int>], left: Int, at: 
   prove after == before.without(at)
 }
 
-// Adding timers' procedures to the queues changes neither the plain ones nor those at the front.
+// Adding timers' procedures to the queues changes neither the plain ones nor a batch.
 proof fn timers_are_not_plain(before: Host, after: Host) {
   require after.thread == before.thread and after.level == before.level
+  require after.kernel.batch_left(before.thread) == before.kernel.batch_left(before.thread)
   require every level: Privilege {
     earlier = before.kernel.pending(before.thread, level)
     later = after.kernel.pending(before.thread, level)
@@ -262,10 +328,12 @@ proof fn timers_are_not_plain(before: Host, after: Host) {
 
   claim plain(after.kernel.pending(after.thread, after.level))
     == plain(before.kernel.pending(before.thread, before.level))
-  claim before.pending_users().is_prefix_of(after.pending_users())
+  claim after.rest_of_batch() == before.rest_of_batch()
 
   earlier = before.kernel.pending(before.thread, before.level)
   later = after.kernel.pending(before.thread, before.level)
+  prove before.pending_users().is_prefix_of(after.pending_users())
+  prove (before.kernel.batch_left(before.thread) else 0) <= before.pending_users().size
   prove identical(later, earlier + later[earlier.size..])
   prove later[earlier.size..].filter(waiting => waiting.timer is none).size == 0
 }
@@ -274,9 +342,19 @@ proof fn timers_are_not_plain(before: Host, after: Host) {
 fn Host.poll(edit self, thread: Thread) {
   proved require @is_sound_but_for_line() and (thread == @thread or @kernel.tracks(@thread))
   claim @is_sound()
+  claim if (old self).timer_is_sound() { @timer_is_sound() }
 
   spec users = @pending_users()
   step = @kernel.poll(thread)
+  if step is :run(call) | :discard(call) and call.timer == @timer {
+    @returned = proof_only(@returned + [call.procedure])
+  }
+
+  if step is :run(call) and call.timer == @timer {
+    @tally =
+      proof_only(Tally { ..@tally, reported: @tally.reported + call.ticks, last_run: @kernel.now })
+  }
+
   if thread != @thread { return }
 
   if step is :run(call) | :discard(call) and call.level == @level and call.timer is none {
