@@ -295,9 +295,6 @@ fn Host.cancel(edit self, timer: Timer) {
 proof fn removing_keeps_plain(pending: [Queued<Int>], at: Int) {
   require pending.get(at)?.timer is not none
   claim plain(pending.without(at)) == plain(pending)
-
-  prove identical(pending, pending[..at] + [pending[at]] + pending[at + 1..])
-  prove identical(pending.without(at), pending[..at] + pending[at + 1..])
 }
 
 proof fn removing_keeps_batch(done: [Int], users: [Queued<Int>], left: Int, at: Int) {
@@ -310,8 +307,6 @@ proof fn removing_keeps_batch(done: [Int], users: [Queued<Int>], left: Int, at: 
   } else {
     after.first_items(left) == before.first_items(left)
   }
-
-  prove after == before.without(at)
 }
 
 // Adding timers' procedures to the queues changes neither the plain ones nor a batch.
