@@ -775,70 +775,17 @@ pub fn Dispatcher.advance_to(edit self, time: Ticks) fails Refusal {
     decreases @deadlines.size() + @pool.alarm_count()
     invariant every slot, was in old @threads { only_caught_up(was, @threads[slot]) }
     invariant if (old self).is_on_time() { deadlines_are_set(@threads, @deadlines) }
-    invariant if (old self).heeds_users() { @heeds_users() }
-    invariant every slot, was in old @threads {
-      if @threads[slot].has_work() and ((old @ready).has(slot) or not was.has_work()) {
-        @ready.has(slot)
-      }
-    }
-
-    invariant if (old self).can_begin_batches() { @can_begin_batches() }
-    invariant adds_only_timers(old @pool, @pool) and records.keeps_records(old @pool, @pool)
-    invariant records.keeps_reservations(old @pool, @pool, none)
-    invariant every timer: Timer {
-      before = (old @pool).timer(timer)
-      is_reached = (old @pool).alarm(timer) is some(tick) and tick <= time
-      identical(@pool.timer(timer), before)
-        or (is_reached and identical(@pool.timer(timer), queued(before, time)))
-    }
-
-    // A wait that a timer is going to interrupt doesn't time out first, and no other is
-    // interrupted.
-    invariant every timer: Timer {
-      if (old self).is_on_time() and (old self).interrupted_by(timer, time) is some(slot) {
-        outcome = own_outcome(@threads[slot])
-        outcome == :interrupted or (outcome is none and @pool.alarm(timer) is not none)
-      }
-    }
-
-    invariant every slot, was in old @threads {
-      if (old self).is_on_time()
-          and own_outcome(was) is none
-          and own_outcome(@threads[slot]) == :interrupted {
-        any timer: Timer { (old self).interrupted_by(timer, time) == slot }
-      }
-    }
+    invariant threads_catch_up(old self, self)
+    invariant timers_catch_up(old @pool, @pool, time)
+    invariant if (old self).is_on_time() { waits_catch_up(old self, self, time) }
 
     if @pool.first_due(min(@deadlines.earliest() else time, time)) is some(timer) {
-      spec target = @pool.timer(timer)?.target else Target { thread_slot: 0, level: :user }
-      spec own_code = @threads[target.thread_slot].context.frames[0]
-      spec is_interrupted =
-        target.level == :user and context.permits_user(own_code) and own_code.wait?.outcome is none
-      prove identical(@pool.timer(timer), (old @pool).timer(timer))
-      prove if own_code.wait?.outcome is none {
-        own_code == (old @threads)[target.thread_slot].context.frames[0]
-      }
-
-      prove if (old self).is_on_time()
-          and own_code.wait is some(wait)
-          and wait.outcome is none
-          and wait.deadline is some(deadline) {
-        @deadlines.get(target.thread_slot * waits_per_thread + 0) == deadline
-          and @pool.alarm(timer) is some(tick)
-          and tick <= deadline
-      }
-
-      prove if (old self).is_on_time() and is_interrupted {
-        (old self).interrupted_by(timer, time) == target.thread_slot
-      }
-
-      prove if (old self).is_on_time() and (old self).interrupted_by(timer, time) is some(slot) {
-        slot == target.thread_slot and (is_interrupted or own_code.wait?.outcome == :interrupted)
-      }
-
+      spec before = self
+      proof if (old self).is_on_time() { timer_is_in_time(old self, self, timer, time) }
       @queue_timer(timer)
-      prove own_outcome(@threads[target.thread_slot])
-        == if is_interrupted { :interrupted } else { own_code.wait?.outcome }
+      prove before.pool.timer(timer)?.target is some(target)
+        and own_outcome(@threads[target.thread_slot])
+          == outcome_after(before.threads[target.thread_slot], target.level)
     } else {
       key = @deadlines.pop_expired(time) else break
       prove every timer: Timer {

@@ -381,6 +381,19 @@ inline fn Pool.unlink(edit self, edit queue: Queue, slot: u32) -> P {
 
   prove is_chain(@records, rest.slots)
   prove every i in 1..rest.slots.size { @records[rest.slots[i]].previous == rest.slots[i - 1] }
+  prove every i, waiting in rest.queued {
+    identical(waiting, (old self).queued(target)[i + Int(i >= at)])
+  }
+
+  prove every other in rest.slots {
+    was = (old @records)[other]
+    identical(@records[other], Record<P> {
+      ..was,
+      next: @records[other].next,
+      previous: @records[other].previous,
+    })
+  }
+
   prove is_line(@records, @dispatcher, target, rest)
   procedure
 }
