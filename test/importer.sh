@@ -21,6 +21,8 @@ fn main() {
   _ = kernel.wait(thread, deadline: 50)
   reservation = kernel.reserve(thread, :kernel)
   kernel.queue(reservation, :measured(1.5))
+  tick = kernel.reserve(thread, :service)
+  timer = kernel.set_timer(tick, :measured(2.5), at: 10, period: 10)
   kernel.advance_to(50)
 
   while kernel.next_ready() is some(ready) {
@@ -33,9 +35,15 @@ fn main() {
       :discard(_) | :gone | :nothing => {}
     }
   }
+
+  if kernel.rearm(timer, :measured(none)) is none and kernel.cancel(timer) is some(:measured(_)) {
+    Console.print("canceled")
+  }
 }
 END
 
 stet release
 test "$(out/main)" = "measured 1.5
-timed_out"
+measured 2.5
+timed_out
+canceled"
