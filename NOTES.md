@@ -28,7 +28,7 @@ None.
 - `exit` is refused in a wait or a procedure. To end such a thread, the host signals the wait and lets the thread's own code exit.
 - A timer's procedure that's discarded still names its timer, which is over by then.
 - A repeating timer is idle from when its procedure is handed out, so it can be rearmed while that's running.
-- `ticks` is a `u64`, since a timer that's set for 0, every 1, has 2^63 ticks.
+- A trace's event for the start of a timer's procedure is `:timer_started`, and `:started` is for plain ones.
 - A timer whose next tick never comes can still be rearmed. It keeps the procedure until it's canceled or its thread exits.
 - `cancel` traces only "cancel", with no "release". A `cancel` or `rearm` that changes nothing isn't traced.
 - If canceling empties the queue before an interrupted wait has started a user procedure, one that's queued before the thread wakes still runs in that wait.

@@ -40,6 +40,23 @@ test "a repeating timer merges the ticks that its thread misses, in one record" 
   expect "{kernel.trace}".ends_with("| cancel #1\n  75 thread 1  finish #1")
 }
 
+test "a timer that's rearmed by each run keeps to its schedule, as README.md shows" {
+  var kernel = traced_kernel(max_records: 1), runs = List<(Int, u64, Int)>()
+  thread = kernel.spawn()
+  timer = set(edit kernel, thread, :service, "blink", at: 10, period: 10)
+  for time in [10, 45, 50] {
+    kernel.advance_to(time)
+    while kernel.poll(thread) is :run(call) {
+      runs.push((time, call.ticks, call.delay))
+      expect kernel.rearm(timer, call.procedure) is none
+      kernel.finish(thread, call.id)
+    }
+  }
+
+  expect runs == [(10, 1, 0), (45, 3, 25), (50, 1, 0)]
+  expect kernel.cancel(timer) == "blink"
+}
+
 test "only an idle timer can be rearmed" {
   var kernel = new_kernel()
   thread = kernel.spawn()
