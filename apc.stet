@@ -522,6 +522,25 @@ pub fn Dispatcher.rearm(edit self, timer: Timer, take procedure: P) -> P? {
   none
 }
 
+// Makes `at` the timer's next tick, and a repeating one goes on from there. A timer that has a
+// procedure is then as if it had just been armed for that time, and an idle one stays idle.
+//
+// Returns false and changes nothing if it's too late: the timer is over, its procedure is queued,
+// or the move would lose a tick that has come and hasn't been reported.
+pub fn Dispatcher.move_timer(edit self, timer: Timer, at: Ticks) -> Bool {
+  claim never allocates
+
+  // Once a thread has exited, each timer that it still has is queued.
+  stage = @pool.stage(timer) else return false
+  if stage == :queued or @pool.would_lose_tick(timer, at, @now) { return false }
+
+  slot = @pool.timer_target(timer).thread_slot
+  @log(slot, :timer_moved(timer.id, at))
+  @pool.move_timer(timer, at)
+  if stage == :armed { @queue_if_due(timer, slot) }
+  true
+}
+
 // Ends the timer and frees its record. Returns its procedure unless that has been handed out, and
 // then that's the procedure's one notice. Does nothing to a timer that's over.
 pub fn Dispatcher.cancel(edit self, timer: Timer) -> P? {

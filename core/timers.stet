@@ -63,6 +63,23 @@ pub fn Pool.arm(edit self, timer: Timer, take procedure: P) {
   if @schedules[timer.slot].next_tick is some(tick) { @alarms.add(timer.slot, tick) }
 }
 
+// Makes `at` the timer's next tick. One that's armed becomes the last armed.
+pub fn Pool.move_timer(edit self, timer: Timer, at: Ticks) {
+  proved require @timer(timer)?.stage is some(:armed | :idle)
+
+  procedure: P? = if @stage(timer) == :armed { @disarm(timer) } else { none }
+  @schedules[timer.slot].next_tick = at
+  if take procedure is some(held) { @arm(timer, held) }
+}
+
+// Whether moving the timer to `at` would lose a tick that has come and hasn't been reported.
+pub fn Pool.would_lose_tick(self, timer: Timer, at: Ticks, now: Ticks) -> Bool {
+  proved require @timer(timer) is not none
+
+  schedule = @schedules[timer.slot]
+  schedule.is_due(now) and schedule.next_tick != at
+}
+
 // Moves an armed timer's procedure to the end of the queue. Its delay counts from its tick, or from
 // now if that hasn't come.
 pub fn Pool.push_timer(edit self, edit queue: Queue, timer: Timer, now: Ticks) {

@@ -19,6 +19,7 @@ pub type EventKind =
   | discarded(ProcedureId, Privilege, Ticks)           // With its delay.
   | timer_set(ProcedureId, Ticks, Period?)             // With its first tick.
   | timer_started(ProcedureId, Privilege, Ticks, u64)  // With its delay and its ticks.
+  | timer_moved(ProcedureId, Ticks)                    // With its next tick.
   | rearmed(ProcedureId)
   | canceled(ProcedureId)
   | level_set(Level)
@@ -125,6 +126,7 @@ fn describe(kind: EventKind) -> Text {
     :discarded(id, level, delay) => "discard {level} #{Int(id)}, delayed {delay}"
     :timer_set(id, at, none) => "set timer #{Int(id)} for {at}"
     :timer_set(id, at, some(period)) => "set timer #{Int(id)} for {at}, every {period}"
+    :timer_moved(id, at) => "move timer #{Int(id)} to {at}"
     :rearmed(id) => "rearm #{Int(id)}"
     :canceled(id) => "cancel #{Int(id)}"
     :level_set(level) => "set level to {level}"
