@@ -131,6 +131,24 @@ pub fn Model.rearm(edit self, id: Int, procedure: Int) -> Int? {
   none
 }
 
+pub fn Model.move_timer(edit self, id: Int, at: Int) -> Bool {
+  position = @timers.find_where(timer => timer.id == id) else return false
+  timer = @timers[position]
+  if @queued.any(request => request.id == id) { return false }
+  if timer.first_unreported() <= @now and timer.first_unreported() != at { return false }
+
+  @log(timer.thread, "move timer #{id} to {at}")
+  moved = ModelTimer { ..timer, at, ticks_reported: 0 }
+  if timer.armed is some(request) {
+    @timers.remove(position)
+    @arm(moved, request.procedure)
+  } else {
+    @timers[position] = moved
+  }
+
+  true
+}
+
 pub fn Model.cancel(edit self, id: Int) -> Int? {
   timer = @timers.remove(try @timers.find_where(timer => timer.id == id))
   @log(timer.thread, "cancel #{id}")

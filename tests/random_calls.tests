@@ -57,6 +57,8 @@ test "a long run with timers agrees with the model, and reaches their cases" {
   for word in ["timer", "rearm", "cancel", "ticks=2", "discard", "interrupted"] {
     expect seen.has(word)
   }
+
+  expect seen.has("moved=true") and seen.has("moved=false")
 }
 
 // Returns the words in the answers and the trace that came up. `timer_share` is the chance that a
@@ -81,7 +83,7 @@ fn run(seed: u32, steps: Int, max_events: u32, timer_share: F64) -> Set<Text> {
 
 fn Trial.step(edit self) {
   thread = @pick_thread()
-  match @rng.below(110) {
+  match @rng.below(118) {
     0 => @compare(@plain.exit(thread.id), done(() => @kernel.exit(thread)))
     1..=3 => @spawn()
     4..=19 => @reserve(thread)
@@ -101,6 +103,7 @@ fn Trial.step(edit self) {
     78..=89 => @serve_one()
     90..=97 => if @pick_timer() is some(timer) { @rearm(timer) }
     98..=99 => if @pick_timer() is some(timer) { @cancel(timer) }
+    100..=107 => if @pick_timer() is some(timer) { @move_timer(timer) }
     else => @finish(thread, is_mistaken: @rng.chance(0.1))
   }
 }
@@ -145,7 +148,7 @@ fn Trial.complete(edit self, position: Int) {
     @plain.release(position)
   } else if @rng.chance(@timer_share) {
     procedure = @new_procedure()
-    at = max(0, @plain.now - 3 + @rng.below(12))
+    at = @pick_tick()
     period = Period.of(@rng.below(6))
     timer = @kernel.set_timer(reservation, procedure, at, period)
     @timers[Int(timer.id)] = timer
@@ -173,6 +176,15 @@ fn Trial.rearm(edit self, timer: Timer) {
   expect refused == @plain.rearm(Int(timer.id), procedure)
   if refused is some(returned) { @returned.push(returned) }
 }
+
+fn Trial.move_timer(edit self, timer: Timer) {
+  at = @pick_tick()
+  is_moved = @kernel.move_timer(timer, at)
+  @compare("moved={@plain.move_timer(Int(timer.id), at)}", "moved={is_moved}")
+}
+
+// Some are in the past.
+fn Trial.pick_tick(edit self) -> Int { max(0, @plain.now - 3 + @rng.below(12)) }
 
 fn Trial.cancel(edit self, timer: Timer) {
   procedure = @kernel.cancel(timer)
