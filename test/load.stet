@@ -15,6 +15,7 @@ fn main() {
   time("timeouts among many sleeping threads", 10 * thread_count, time_out_waits)
   time("signals among many sleeping threads", 10 * thread_count, signal_waits)
   time("runs of repeating timers, one for each thread", 10 * thread_count, repeat_timers)
+  time("moves among a million armed timers", 3 * timer_count, move_timers)
   time("timers canceled from one queue, in any order", timer_count, cancel_backlog)
   time("timers ended by their threads' exits", timer_count, exit_with_timers)
 }
@@ -165,6 +166,34 @@ fn repeat_timers(count: u32) {
     kernel.finish(thread, call.id)
     runs += 1
   }
+}
+
+// No record is free, and the heap mustn't fill up with the ticks that the timers were moved from.
+fn move_timers(count: u32) {
+  var kernel = Dispatcher<Int>.new(max_threads: 1, max_records: timer_count), rng = random.new(7)
+  thread = kernel.spawn()
+  var ticks = List.filled_by(timer_count, _ => 1 + rng.below(1_000_000))
+  timers = List.filled_by(timer_count, number => {
+    reservation = kernel.reserve(thread, :kernel)
+    kernel.set_timer(reservation, number, at: ticks[number])
+  })
+
+  for _ in 0..count {
+    number = rng.below(timer_count)
+    ticks[number] = 1 + rng.below(1_000_000)
+    verify(kernel.move_timer(timers[number], ticks[number]), "a move was refused")
+  }
+
+  while kernel.next_deadline() is some(tick) {
+    kernel.advance_to(tick)
+    while kernel.poll(thread) is :run(call) {
+      verify(call.timer == timers[call.procedure], "a timer changed its handle")
+      verify(ticks[call.procedure] == tick, "a timer ran off time")
+      kernel.finish(thread, call.id)
+    }
+  }
+
+  verify(kernel.free_records() == timer_count, "a timer was lost")
 }
 
 // They're all in the batch of a wait, which ends once they're gone.
