@@ -102,7 +102,16 @@ pub unique type Dispatcher<P: Owned> {
   }
 
   // Only `queue` and timers add a procedure, and only `poll` and `cancel` take one out.
-  claim every pub method except [queue, set_timer, rearm, cancel, advance_to, exit, poll] {
+  claim every pub method except [
+    queue,
+    set_timer,
+    rearm,
+    move_timer,
+    cancel,
+    advance_to,
+    exit,
+    poll,
+  ] {
     every other: Thread {
       every level: Privilege {
         identical(@pending(other, level), (old self).pending(other, level))
@@ -116,7 +125,7 @@ pub unique type Dispatcher<P: Owned> {
   }
 
   // The other calls leave every timer as it is, with its record, its schedule and its procedure.
-  claim every pub method except [set_timer, rearm, cancel, advance_to, exit, poll] {
+  claim every pub method except [set_timer, rearm, move_timer, cancel, advance_to, exit, poll] {
     records.keeps_timers(old @pool, @pool, none)
   }
 
@@ -155,7 +164,16 @@ pub unique type Dispatcher<P: Owned> {
   }
 
   // The other calls leave every wait just as it is.
-  claim every pub method except [wait, signal, advance_to, queue, set_timer, rearm, poll] {
+  claim every pub method except [
+    wait,
+    signal,
+    advance_to,
+    queue,
+    set_timer,
+    rearm,
+    move_timer,
+    poll,
+  ] {
     every other: Wait { @state_of(other) == (old self).state_of(other) }
   }
 
@@ -529,6 +547,33 @@ pub fn Dispatcher.rearm(edit self, timer: Timer, take procedure: P) -> P? {
 // or the move would lose a tick that has come and hasn't been reported.
 pub fn Dispatcher.move_timer(edit self, timer: Timer, at: Ticks) -> Bool {
   claim never allocates
+
+  claim if (old self).heeds_timers() { result == (old self).can_move(timer, at) }
+  claim result or identical(self, old self)
+
+  // It's the same timer, for the same thread and level, with its period and any procedure.
+  claim if result {
+    (old @pool).timer(timer) is some(was)
+      and @pool.timer(timer) is some(state)
+      and state.target == was.target
+      and state.schedule == Schedule { next_tick: at, period: was.schedule.period }
+      and if was.procedure is some(procedure) {
+        has_armed(old self, self, timer, procedure)
+      } else {
+        identical(state, TimerState<P> { ..was, schedule: state.schedule })
+          and identical(self, Dispatcher { ..old self, pool: @pool, trace: @trace })
+          and records.keeps_queues(old @pool, @pool, none)
+          and records.keeps_timers(old @pool, @pool, timer)
+      }
+  }
+
+  // No procedure that's queued loses its place, and no tick that has come is lost.
+  claim adds_only_timers(old @pool, @pool)
+  claim every other: Timer {
+    if (old self).next_tick_of(other) is some(tick) and tick <= @now {
+      @next_tick_of(other) == tick
+    }
+  }
 
   // Once a thread has exited, each timer that it still has is queued.
   stage = @pool.stage(timer) else return false
@@ -1361,6 +1406,16 @@ pub spec fn Dispatcher.is_over(self, timer: Timer) -> Bool {
 
 pub spec fn Dispatcher.is_idle(self, timer: Timer) -> Bool {
   not @is_over(timer) and @pool.timer(timer)?.stage == :idle
+}
+
+// Whether the timer is waiting for a tick, or is idle and would lose none that has come.
+spec fn Dispatcher.can_move(self, timer: Timer, at: Ticks) -> Bool {
+  if @is_idle(timer) {
+    tick = @next_tick_of(timer) else return true
+    tick > @now or tick == at
+  } else {
+    not @is_over(timer) and @pool.timer(timer)?.stage == :armed
+  }
 }
 
 // The procedure that the timer was last given, unless that has come back.

@@ -66,6 +66,17 @@ pub fn Pool.arm(edit self, timer: Timer, take procedure: P) {
 // Makes `at` the timer's next tick. One that's armed becomes the last armed.
 pub fn Pool.move_timer(edit self, timer: Timer, at: Ticks) {
   proved require @timer(timer)?.stage is some(:armed | :idle)
+  claim (old self).timer(timer) is some(was)
+    and identical(
+      @timer(timer),
+      some(TimerState<P> {
+        ..was,
+        schedule: Schedule { ..was.schedule, next_tick: at },
+        turn: if was.stage == :armed { (old self).turns() } else { was.turn },
+      }),
+    )
+  claim keeps_records(old self, self) and keeps_queues(old self, self, none)
+  claim keeps_reservations(old self, self, none) and keeps_timers(old self, self, timer)
 
   procedure: P? = if @stage(timer) == :armed { @disarm(timer) } else { none }
   @schedules[timer.slot].next_tick = at
