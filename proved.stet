@@ -33,6 +33,7 @@ pub type Call =
   | release(Size)
   | set_timer(Size, Int, Ticks, Period?)
   | rearm(Timer, Int)
+  | move_timer(Timer, Ticks)
   | cancel(Timer)
   | set_level(Thread, Level)
   | enter(Thread, Region)
@@ -65,11 +66,16 @@ pub type Host {
   given: ProofOnly<List<Int>> = proof_only([]),
   returned: ProofOnly<List<Int>> = proof_only([]),
   tally: ProofOnly<Tally> = proof_only(Tally {}),
+
+  // Whether a move has ever taken it off a tick that had come and hadn't been reported.
+  has_lost_tick: ProofOnly<Bool> = proof_only(false),
 }
 
-// What the timer was set for, the sum of the ticks that its runs have reported, and when it last
-// ran.
+// What the timer was set for or last moved to, the sum of the ticks that its runs have reported
+// since then, and when it last ran.
 spec data Tally { at: Int = 0, period: Period? = none, reported: Int = 0, last_run: Int = -1 }
+
+spec fn Tally.first_unreported(self) -> Int { @at + @reported * (@period else 0) }
 
 // Whether the ticks that have been reported are just those that had come by the last run.
 spec fn Tally.is_exact(self) -> Bool {
@@ -80,7 +86,7 @@ spec fn Tally.is_exact(self) -> Bool {
 
 // Whether the timer's next tick is the first that hasn't been reported, counting from `at`.
 spec fn Host.has_no_drift(self) -> Bool {
-  next = @tally.at + @tally.reported * (@tally.period else 0)
+  next = @tally.first_unreported()
   @kernel.period_of(@timer) == @tally.period
     and (@tally.period is not none or @tally.reported == 0)
     and if next <= Int.max_value() {
@@ -93,6 +99,7 @@ spec fn Host.has_no_drift(self) -> Bool {
 spec fn Host.timer_is_sound(self) -> Bool {
   @given == @returned + listed(@kernel.procedure_of(@timer))
     and @tally.is_exact()
+    and not @has_lost_tick
     and (not @kernel.has_timer(@timer) or @has_no_drift())
 }
 
@@ -161,7 +168,7 @@ pub fn run(
   claim result.given == result.returned + listed(result.kernel.procedure_of(timer))
 
   // Its runs have reported each tick once, and none early, and the next is still on its schedule.
-  claim result.tally.is_exact()
+  claim result.tally.is_exact() and not result.has_lost_tick
   claim if result.kernel.has_timer(timer) { result.has_no_drift() }
 
   var host = Host {
@@ -198,6 +205,7 @@ fn Host.make(edit self, call: Call) {
       @set_timer(@reservations.remove(position), procedure, at, period)
     }
     :rearm(timer, procedure) => @rearm(timer, procedure)
+    :move_timer(timer, at) => @move_timer(timer, at)
     :cancel(timer) => @cancel(timer)
     :set_level(thread, level) => _ = @kernel.set_level(thread, level)
     :enter(thread, region) => @kernel.enter(thread, region)
@@ -266,6 +274,20 @@ fn Host.rearm(edit self, timer: Timer, procedure: Int) {
   refused = @kernel.rearm(timer, procedure)
   proof timers_are_not_plain(old self, self)
   if timer == @timer and refused is none { @given = proof_only(@given + [procedure]) }
+}
+
+fn Host.move_timer(edit self, timer: Timer, at: Ticks) {
+  proved require @is_sound()
+  claim @is_sound()
+  claim if (old self).timer_is_sound() { @timer_is_sound() }
+
+  is_moved = @kernel.move_timer(timer, at)
+  proof timers_are_not_plain(old self, self)
+  if timer == @timer and is_moved {
+    spec tick = @tally.first_unreported()
+    @has_lost_tick = proof_only(@has_lost_tick or (tick <= @kernel.now and tick != at))
+    @tally = proof_only(Tally { at, period: @tally.period })
+  }
 }
 
 fn Host.cancel(edit self, timer: Timer) {
