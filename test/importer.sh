@@ -23,6 +23,7 @@ fn main() {
   kernel.queue(reservation, :measured(1.5))
   tick = kernel.reserve(thread, :service)
   timer = kernel.set_timer(tick, :measured(2.5), at: 10, period: 10)
+  if kernel.move_timer(timer, 20) { Console.print("moved") }
   kernel.advance_to(50)
 
   while kernel.next_ready() is some(ready) {
@@ -43,7 +44,8 @@ fn main() {
 END
 
 stet release
-test "$(out/main)" = "measured 1.5
+test "$(out/main)" = "moved
+measured 1.5
 measured 2.5
 timed_out
 canceled"
