@@ -31,3 +31,44 @@ I also saw these gaps, which README.md gives and the owner has already settled:
 - Between two dispatchers with no number, a user procedure ran at kernel level. A move on the wrong one returned true, and moved that one's own timer from 10 to 900.
 - A dropped reservation kept its thread from being gone.
 - A thread that `next_ready` returned, and that wasn't polled, wasn't returned again.
+
+## 2027-01-09, second review, at bb88424
+There's one new bug: some projects that import the package can't be released. I saw no new wrong answer, lost procedure or slow call. The bug above is still there.
+
+### What I tried
+- Releases of 110 programs and 9 packages that each use only some of the calls.
+- A model of my own, written from the tickets but with the refused moves above, over 2.25 million random calls. It has up to 30 threads, and clocks that start at 0 or just below 2^31, 2^32, 2^53 and 2^63. It agreed with native, development, JavaScript and Wasm builds.
+- 1.5 million waits in nested procedures, tied or spread out, with many signaled. The rest timed out in order, in under a second.
+- Ten million threads through one slot, with stale handles tried on each. Also ten million nested regions, a trace of two million events, and 300 tasks that share a dispatcher.
+- Procedures that have cleanups, or are recursive types, arrays, types with claims or dispatchers, all in releases. Each came back once, and each cleanup ran once.
+- Copying or forging a handle, reusing a reservation and editing the trace, none of which compiles. Negative times and periods of 0 panic, as README.md says.
+
+### Bugs
+**1. A project that queues procedures, and leaves polling to another, can't be released.**
+- Input: make a package with `stet new disk package`, remove its sample tests and example, and run `stet add DIR kernel/apc`. Put this driver in disk.stet, and run `stet release`.
+  ```stet
+  pub module
+
+  import kernel/apc { Dispatcher, Refusal, Reservation, Thread }
+
+  pub fn begin_read(edit kernel: Dispatcher<Int>, thread: Thread) -> Reservation fails Refusal {
+    kernel.reserve(thread, :kernel)
+  }
+
+  pub fn complete_read(edit kernel: Dispatcher<Int>, take reservation: Reservation, block: Int) {
+    kernel.queue(reservation, block)
+  }
+  ```
+- Right answer: it's released. SPEC.md asks for a package that others import, completing a read is its main use, and README.md doesn't say that an importer has to make any other call.
+- The program: "release: FAILED: 12 claims aren't proved", all of them in this package, each because "it assumes a claim that isn't confirmed". `stet prove` fails too, though the driver's test passes. Adding a function that calls `poll` makes the release pass, but polling in a test doesn't.
+- A package that only calls `move_timer` fails the same way. So does a program whose `main` just calls `new`, `spawn`, `reserve` and `queue`. Of the 110 programs, 13 failed: just those that call `queue` and none of `poll`, `advance_to`, `exit` and `set_timer`.
+- A kernel that polls can still import a driver that only queues, and be released. I don't know whether the fault is the package's or the toolchain's.
+
+### For the owner to decide
+**1. Should a move be able to report the same ticks again?** A kernel timer is set for 10, every 10, and runs at 1,000 with 100 ticks. It's moved to 10 and rearmed, and runs at once with 100 ticks again, so a host that adds them up counts 200. README.md and NOTES.md allow that, but the timers' ticket says that each tick is reported once. That same rule is why a late move forward is refused.
+
+**2. Should README.md say that a restarted dispatcher needs a new number?** It suggests the processor's number, and only "if you have more than one". I emptied dispatcher 3, and replaced it with a new dispatcher 3. Canceling a timer left over from the old one canceled the new one's watchdog, and their threads were equal. The owner accepted that for equal numbers, but following README.md's advice leads to it.
+
+I also saw these limits, which README.md doesn't mention:
+- A procedure can't be of a `must finish` type, and a program that says `must not panic` can't be released. `must only panic explicitly` works.
+- If the procedure's type is recursive, an interrupt handler that calls `queue` can't claim that it never allocates.
