@@ -17,6 +17,7 @@
 11. A moved timer keeps its handle, its id, its procedure and its period.
 12. I can move a timer when no record is free.
 13. A move that returns false changes nothing.
+14. I can release a project that uses any of the calls, without adding others.
 
 ## Other rules
 - A wait whose deadline has already been reached times out at once, unless it lets in a user procedure that's already queued.

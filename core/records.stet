@@ -263,7 +263,7 @@ fn Pool.link(edit self, edit queue: Queue, slot: u32, take procedure: P, due_at:
     and @is_queue_of(record.target, queue)
 
   spec target = @records[slot].target
-  spec timer: Timer? = if @records[slot].stage is none { none } else { @timer_in(slot) }
+  spec timer = @timer_at(slot)
   spec line = Line<P> {
     slots: @line(target).slots + [Int(slot)],
     queued: @queued(target) + [Queued<P> { id: @records[slot].id, due_at, procedure, timer }],

@@ -186,7 +186,7 @@ pub fn Pool.next_tick(self) -> Ticks? {
   }
 
   prove if @alarms.earliest() is some(first) {
-    @alarm(@timer_in(u32(@alarms.first_key()))) == first
+    @timer_at(u32(@alarms.first_key())) is some(timer) and @alarm(timer) == first
   }
 
   @alarms.earliest()
@@ -283,6 +283,13 @@ pub spec fn Pool.timer(self, timer: Timer) -> TimerState<P>? {
     turn: (try @by_thread.place(timer.slot)).turn,
     due_at: if record.stage == :queued { record.due_at } else { none },
   }
+}
+
+// The timer that has the record in that slot, if any. A proof mustn't call `timer_in` for this: an
+// importer that doesn't build that function can't confirm its `proved require`, or be released.
+spec fn Pool.timer_at(self, slot: u32) -> Timer? {
+  record = try @records.get(slot)
+  if record.stage is none { none } else { Timer { dispatcher: @dispatcher, slot, id: record.id } }
 }
 
 // The tick that the timer is waiting for, if it's armed and one will come.
