@@ -4,7 +4,7 @@ import apc { Dispatcher }
 import runtime
 import sim
 import tasks
-import ./helpers { drain, send, set, start }
+import ./helpers { drain, run, send, set, start }
 
 fn numbered(number: Int) -> Dispatcher<Text> {
   Dispatcher<Text>.new(max_threads: 1, max_records: 2, max_events: 20, number)
@@ -103,4 +103,26 @@ test "a dispatcher that's given no number has the number 0" {
   var unnumbered = Dispatcher<Text>.new(1, 2, 20), zero = numbered(0), one = numbered(1)
   thread = unnumbered.spawn()
   expect thread != one.spawn() and thread == zero.spawn()
+}
+
+const max_processors = 4
+
+// The number that README.md advises for a processor's dispatcher.
+fn advised_number(processor: Int, _restarts: Int) -> Int { processor }
+
+test "a timer from before a restart doesn't cancel the new dispatcher's watchdog" {
+  var kernel = numbered(advised_number(3, 0))
+  old_thread = kernel.spawn()
+  old_timer = set(edit kernel, old_thread, :kernel, "A", at: 100)
+  kernel.exit(old_thread)
+  expect drain(edit kernel) == ["discard A", "1 gone"]
+
+  kernel = numbered(advised_number(3, 1))
+  thread = kernel.spawn()
+  watchdog = set(edit kernel, thread, :kernel, "W", at: 100)
+  expect watchdog.id == old_timer.id
+  expect kernel.cancel(old_timer) is none
+  expect thread != old_thread
+  kernel.advance_to(100)
+  expect run(edit kernel, thread) == ("W", 0, 1)
 }
