@@ -1,6 +1,6 @@
 // Several dispatchers, as for several processors.
 
-import apc { Dispatcher }
+import apc { Dispatcher, Thread, Timer, Wait }
 import runtime
 import sim
 import tasks
@@ -125,4 +125,26 @@ test "a timer from before a restart doesn't cancel the new dispatcher's watchdog
   expect thread != old_thread
   kernel.advance_to(100)
   expect run(edit kernel, thread) == ("W", 0, 1)
+}
+
+type Processor = Int where 0 <= it < max_processors
+
+// Each start gives the processor a new dispatcher, whose handles have the same ids as all the rest.
+test "no dispatcher takes an earlier one's handles, however they restart" (
+  starts: List<Processor>,
+) {
+  var restarts = [0; max_processors], earlier = List<(Thread, Wait, Timer)>()
+  for processor in starts {
+    var kernel = numbered(advised_number(processor, restarts[processor]))
+    restarts[processor] += 1
+    own = kernel.spawn()
+    handles = (own, kernel.wait(own), set(edit kernel, own, :kernel, "W", at: 100))
+    for (thread, wait, timer) in earlier {
+      expect kernel.status(thread) fails :no_such_thread
+      expect not kernel.signal(wait)
+      expect not kernel.move_timer(timer, 50) and kernel.cancel(timer) is none
+    }
+
+    earlier.push(handles)
+  }
 }
