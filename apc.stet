@@ -251,8 +251,8 @@ const no_thread = 0
 const waits_per_thread = 4
 
 // Allocates room for that many threads and records at once, and for a trace of the latest
-// `max_events`. After that, only reading the trace allocates. If there are several dispatchers,
-// give each its own `number`, such as its processor's, and they'll turn away each other's handles.
+// `max_events`. After that, only reading the trace allocates. Give each dispatcher a `number` that
+// no other has had, not even one that it replaces, and they'll turn away each other's handles.
 pub fn Dispatcher.new(
   max_threads: u32,
   max_records: u32,

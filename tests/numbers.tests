@@ -108,7 +108,7 @@ test "a dispatcher that's given no number has the number 0" {
 const max_processors = 4
 
 // The number that README.md advises for a processor's dispatcher.
-fn advised_number(processor: Int, _restarts: Int) -> Int { processor }
+fn advised_number(processor: Int, restarts: Int) -> Int { restarts * max_processors + processor }
 
 test "a timer from before a restart doesn't cancel the new dispatcher's watchdog" {
   var kernel = numbered(advised_number(3, 0))
