@@ -1,0 +1,88 @@
+#!/bin/sh
+# Checks the limits that README.md gives for a project that imports this package, and the ways round
+# them. If something here is no longer rejected, take its limit out of README.md.
+set -e
+package=$PWD
+projects=$(mktemp -d)
+trap 'rm -rf "$projects"' EXIT
+
+cd "$projects"
+stet new driver package empty
+stet new program tool empty
+
+cd "$projects/driver"
+stet add "$package" kernel/apc
+
+# The driver's release has to fail, and say this.
+is_rejected() {
+  if stet release > ../report.txt 2>&1 || ! grep "$1" ../report.txt; then
+    cat driver.stet ../report.txt
+    exit 1
+  fi
+}
+
+# Writes a handler that claims never to allocate, given the type of its procedures, the call that it
+# makes, its other parameters and its result.
+write_handler() {
+  cat > driver.stet <<END
+pub module
+
+import kernel/apc { Dispatcher, Refusal, Reservation, Thread, Timer }
+
+pub type Job = done | then(Int, Job)
+
+pub fn handle(edit kernel: Dispatcher<$1>, $3) $4 {
+  claim never allocates
+
+  kernel.$2
+}
+END
+}
+
+# With a recursive type, these calls can't be claimed never to allocate.
+cannot_claim() {
+  write_handler Job "$@"
+  is_rejected 'may-allocate: .* frees a .*Job.*, which needs memory if'
+}
+
+cannot_claim 'queue(reservation, job)' 'take reservation: Reservation, take job: Job'
+cannot_claim 'set_timer(reservation, :done, 10)' 'take reservation: Reservation' '-> Timer'
+cannot_claim 'rearm(timer, :done)' 'timer: Timer' '-> Job?'
+cannot_claim 'move_timer(timer, 10)' 'timer: Timer' '-> Bool'
+cannot_claim 'cancel(timer)' 'timer: Timer' '-> Job?'
+cannot_claim 'advance_to(10)' '' 'fails Refusal'
+cannot_claim 'exit(thread)' 'thread: Thread' 'fails Refusal'
+cannot_claim 'poll(thread)' 'thread: Thread' '-> apc.Step<Job> fails Refusal'
+
+# The same job as a list of its numbers isn't recursive.
+write_handler 'List<Int>' 'queue(reservation, job)' \
+  'take reservation: Reservation, take job: List<Int>'
+stet release
+
+# A handler can keep its recursive type, and claim that it needs no memory.
+cd "$projects/program"
+stet add "$package" kernel/apc
+rm -f src/main.tests
+cat > src/main.stet <<'END'
+import cost
+import kernel/apc { Dispatcher, Reservation }
+
+type Job = done | then(Int, Job)
+
+fn complete(edit kernel: Dispatcher<Job>, take reservation: Reservation, take job: Job) {
+  claim cost.memory() == 0
+
+  kernel.queue(reservation, job)
+}
+
+fn main() {
+  var kernel = Dispatcher<Job>.new(max_threads: 1, max_records: 1)
+  thread = kernel.spawn()
+  reservation = kernel.reserve(thread, :kernel)
+  complete(edit kernel, reservation, :then(7, :then(8, :done)))
+  if kernel.poll(thread) is :run(call) { Console.print("{call.procedure}") }
+}
+END
+
+stet release
+test "$(out/main)" = "then(7, then(8, done))"
