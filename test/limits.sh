@@ -21,6 +21,39 @@ is_rejected() {
   fi
 }
 
+cat > driver.stet <<'END'
+pub module
+
+import kernel/apc { Dispatcher }
+
+pub unique type Request { block: Int } must finish
+
+pub fn room(kernel: Dispatcher<Request>) -> Int { kernel.free_records() }
+END
+
+is_rejected 'unmet-trait: .* must be finished'
+
+# Writes a driver that has this `must` line.
+write_driver() {
+  cat > driver.stet <<END
+pub module
+
+$1
+
+import kernel/apc { Dispatcher, Refusal, Thread }
+
+pub fn send(edit kernel: Dispatcher<List<Int>>, thread: Thread, take job: List<Int>) fails Refusal {
+  reservation = kernel.reserve(thread, :kernel)
+  kernel.queue(reservation, job)
+}
+END
+}
+
+write_driver 'must not panic'
+is_rejected '.queue. may panic, and .must not panic. covers'
+write_driver 'must only panic explicitly'
+stet release
+
 # Writes a handler that claims never to allocate, given the type of its procedures, the call that it
 # makes, its other parameters and its result.
 write_handler() {
