@@ -1,6 +1,6 @@
 // Moving a timer to another time.
 
-import apc { Dispatcher }
+import apc { Dispatcher, Period, Thread, Ticks, Timer }
 import ./helpers { drain, new_kernel, run, send, set, start, traced_kernel }
 
 test "a watchdog is pushed back with no free record, and keeps its handle" {
@@ -213,4 +213,61 @@ test "an idle timer isn't moved off a tick that has come until a run has reporte
   expect kernel.rearm(timer, "B") is none
   expect run(edit kernel, thread) == ("B", now - 20, u64(ticks))
   expect kernel.move_timer(timer, 100)
+}
+
+// Sets a kernel timer, runs it at its first tick, and leaves it idle until `now`.
+fn leave_idle(
+  edit kernel: Dispatcher<Text>,
+  thread: Thread,
+  at: Ticks,
+  period: Period,
+  now: Ticks,
+) -> Timer {
+  timer = set(edit kernel, thread, :kernel, "A", at, period)
+  kernel.advance_to(at)
+  expect drain(edit kernel) == ["A"]
+  kernel.advance_to(now)
+  timer
+}
+
+test "an idle timer whose tick has come can be moved back by whole periods" {
+  var kernel = traced_kernel(max_records: 1)
+  thread = kernel.spawn()
+  timer = leave_idle(edit kernel, thread, at: 10, period: 10, now: 25)
+  (at, delay, ticks) = each((10, 15, 2), (0, 25, 3))
+  expect kernel.move_timer(timer, at)
+  expect "{kernel.trace}".ends_with("move timer #1 to {at}")
+  expect kernel.poll(thread) is :nothing
+
+  expect kernel.rearm(timer, "B") is none
+  expect run(edit kernel, thread) == ("B", delay, u64(ticks))
+  expect kernel.rearm(timer, "C") is none
+  expect kernel.next_deadline() == 30
+}
+
+test "an idle timer whose tick has come can't be moved anywhere else, or at all once it's queued" {
+  var kernel = traced_kernel(max_records: 1)
+  thread = kernel.spawn()
+  timer = leave_idle(edit kernel, thread, at: 10, period: 10, now: 25)
+  before = "{kernel.trace}"
+  for at in [15, 21, 30, 100] { expect not kernel.move_timer(timer, at) }
+  expect "{kernel.trace}" == before
+
+  expect kernel.rearm(timer, "B") is none
+  expect "{kernel.trace}".ends_with("queue kernel #1")
+  for at in [10, 100] { expect not kernel.move_timer(timer, at) }
+  expect run(edit kernel, thread) == ("B", 5, 1)
+}
+
+test "an idle timer can be moved back by a huge period at the end of the clock's range" {
+  var kernel = traced_kernel(max_records: 1)
+  thread = kernel.spawn()
+  timer = leave_idle(edit kernel, thread, at: 1, period: 1 << 62, now: Int.max_value())
+  expect not kernel.move_timer(timer, 0)
+  expect kernel.move_timer(timer, 1)
+
+  expect kernel.rearm(timer, "B") is none
+  expect run(edit kernel, thread) == ("B", Int.max_value() - 1, 2)
+  expect kernel.rearm(timer, "C") is none
+  expect kernel.next_deadline() is none
 }
