@@ -570,8 +570,8 @@ pub fn Dispatcher.move_timer(edit self, timer: Timer, at: Ticks) -> Bool {
   // No procedure that's queued loses its place, and no tick that has come is lost.
   claim adds_only_timers(old @pool, @pool)
   claim every other: Timer {
-    if (old self).next_tick_of(other) is some(tick) and tick <= @now {
-      @next_tick_of(other) == tick
+    if (old @pool).timer(other) is some(was) {
+      @pool.timer(other) is some(state) and schedule.keeps_ticks(was.schedule, state.schedule, @now)
     }
   }
 
@@ -1411,8 +1411,8 @@ pub spec fn Dispatcher.is_idle(self, timer: Timer) -> Bool {
 // Whether the timer is waiting for a tick, or is idle and would lose none that has come.
 spec fn Dispatcher.can_move(self, timer: Timer, at: Ticks) -> Bool {
   if @is_idle(timer) {
-    tick = @next_tick_of(timer) else return true
-    tick > @now or tick == at
+    @pool.timer(timer)?.schedule is some(was)
+      and schedule.keeps_ticks(was, Schedule { ..was, next_tick: at }, @now)
   } else {
     not @is_over(timer) and @pool.timer(timer)?.stage == :armed
   }

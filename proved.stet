@@ -67,7 +67,7 @@ pub type Host {
   returned: ProofOnly<List<Int>> = proof_only([]),
   tally: ProofOnly<Tally> = proof_only(Tally {}),
 
-  // Whether a move has ever taken it off a tick that had come and hadn't been reported.
+  // Whether a move has ever left out a tick that had come and hadn't been reported.
   has_lost_tick: ProofOnly<Bool> = proof_only(false),
 }
 
@@ -285,7 +285,9 @@ fn Host.move_timer(edit self, timer: Timer, at: Ticks) {
   proof timers_are_not_plain(old self, self)
   if timer == @timer and is_moved {
     spec tick = @tally.first_unreported()
-    @has_lost_tick = proof_only(@has_lost_tick or (tick <= @kernel.now and tick != at))
+    spec is_kept =
+      at == tick or (at < tick and @tally.period is some(period) and (tick - at) % period == 0)
+    @has_lost_tick = proof_only(@has_lost_tick or (tick <= @kernel.now and not is_kept))
     @tally = proof_only(Tally { at, period: @tally.period })
   }
 }

@@ -45,3 +45,16 @@ pub spec fn is_report(before: Schedule, after: Schedule, now: Ticks, count: Int)
     count == 0 and after == before
   }
 }
+
+// Whether there's a tick at that time that hasn't been reported.
+spec fn Schedule.ticks_at(self, time: Int) -> Bool {
+  first = @next_tick else return false
+  time == first or (time > first and @period is some(period) and (time - first) % period == 0)
+}
+
+// Whether each unreported tick that the clock has reached is still there to be reported.
+pub spec fn keeps_ticks(before: Schedule, after: Schedule, now: Ticks) -> Bool {
+  every time: Int {
+    if time <= now and before.ticks_at(time) { after.ticks_at(time) }
+  }
+}

@@ -28,6 +28,16 @@ pub data ModelTimer {
 
 fn ModelTimer.first_unreported(self) -> Int { @at + @ticks_reported * (@period else 0) }
 
+fn ModelTimer.ticks_to_report(self, now: Int) -> List<Int> {
+  var ticks = List<Int>(), tick = @first_unreported()
+  while tick <= now {
+    ticks.push(tick)
+    tick += @period else break
+  }
+
+  ticks
+}
+
 pub data Sleep {
   thread: Int,
   depth: Int,
@@ -135,10 +145,11 @@ pub fn Model.move_timer(edit self, id: Int, at: Int) -> Bool {
   position = @timers.find_where(timer => timer.id == id) else return false
   timer = @timers[position]
   if @queued.any(request => request.id == id) { return false }
-  if timer.first_unreported() <= @now and timer.first_unreported() != at { return false }
+  moved = ModelTimer { ..timer, at, ticks_reported: 0 }
+  kept = moved.ticks_to_report(@now)
+  if not timer.ticks_to_report(@now).all(tick => kept.has(tick)) { return false }
 
   @log(timer.thread, "move timer #{id} to {at}")
-  moved = ModelTimer { ..timer, at, ticks_reported: 0 }
   if timer.armed is some(request) {
     @timers.remove(position)
     @arm(moved, request.procedure)
