@@ -17,7 +17,8 @@
 11. A moved timer keeps its handle, its id, its procedure and its period.
 12. I can move a timer when no record is free.
 13. A move that returns false changes nothing.
-14. I can release a project that uses any of the calls, without adding others.
+14. A move never loses a tick that has been reached, and an idle timer's move is refused only if it would.
+15. I can release a project that uses any of the calls, without adding others.
 
 ## Other rules
 - A wait whose deadline has already been reached times out at once, unless it lets in a user procedure that's already queued.
@@ -37,4 +38,4 @@
 - `cancel` traces only "cancel", with no "release". A `cancel` or `rearm` that changes nothing isn't traced.
 - If canceling empties the queue before an interrupted wait has started a user procedure, one that's queued before the thread wakes still runs in that wait.
 - A move's ticks are new ones. So a timer that's moved into the past reports each tick from there on, even at a time that it has reported before.
-- An idle timer with an unreported tick can be moved to that same tick, since that loses none. A queued timer can't be moved even there, since it would be queued a second time.
+- A queued timer can't be moved even to its own tick, since it would be queued a second time.

@@ -10,6 +10,20 @@ pub data Schedule { next_tick: Ticks? = none, period: Period? = none }
 
 pub fn Schedule.is_due(self, now: Ticks) -> Bool { @next_tick is some(tick) and tick <= now }
 
+// Whether starting again from `at` would lose a tick that has come and hasn't been reported.
+pub fn Schedule.would_lose_tick(self, at: Ticks, now: Ticks) -> Bool {
+  claim never panics
+  claim result == not keeps_ticks(self, Schedule { ..self, next_tick: at }, now)
+
+  if not @is_due(now) { return false }
+  first = @next_tick else never
+
+  // If any tick is lost, this one is.
+  prove @ticks_at(first)
+  period = @period else return at != first
+  at > first or (first - at) % period != 0
+}
+
 // Counts the ticks that the clock has reached, and moves past them. There can be 2^63, which is one
 // too many for an Int.
 pub fn Schedule.report(edit self, now: Ticks) -> u64 {

@@ -83,12 +83,10 @@ pub fn Pool.move_timer(edit self, timer: Timer, at: Ticks) {
   if take procedure is some(held) { @arm(timer, held) }
 }
 
-// Whether moving the timer to `at` would lose a tick that has come and hasn't been reported.
 pub fn Pool.would_lose_tick(self, timer: Timer, at: Ticks, now: Ticks) -> Bool {
   proved require @timer(timer) is not none
 
-  schedule = @schedules[timer.slot]
-  schedule.is_due(now) and schedule.next_tick != at
+  @schedules[timer.slot].would_lose_tick(at, now)
 }
 
 // Moves an armed timer's procedure to the end of the queue. Its delay counts from its tick, or from
