@@ -1,7 +1,7 @@
 # Notes
 
 ## Open questions about the spec
-- **Should a move be able to drop a tick that has already come?** The ticket for `move_timer` would move any timer that isn't over. But if a tick has been reached and not yet reported, that loses it, against rule 9. If the procedure is queued, it also loses its place in the queue and in its wait's batch, against rules 2 and 8. The ticket names none of those rules, so they stand, and such a move returns false. So a watchdog whose procedure is already queued still goes off, unless it's canceled. To push that one back too, those three rules need an exception for a move.
+None.
 
 ## Rules that must always hold
 1. Each procedure that I hand over comes back just once: to run, as discarded, or from `cancel` or `rearm`.
@@ -12,13 +12,14 @@
 6. Once my request has its record, completing it can't fail or need memory.
 7. A handle from a dispatcher with another number never changes anything in mine.
 8. An interrupted wait runs every user procedure that was queued when the first one started, unless I cancel it, and no other.
-9. My timer never runs early or drifts, and each tick is reported once, unless the timer ends first.
+9. My timer never runs early or drifts, and each tick is reported once, unless the timer ends first. A move's ticks are new ones, so a move into the past can report a time again.
 10. A repeating timer holds just one record until it's over, and nothing else can take it.
 11. A moved timer keeps its handle, its id, its procedure and its period.
 12. I can move a timer when no record is free.
 13. A move that returns false changes nothing.
 14. A move never loses a tick that has been reached, and an idle timer's move is refused only if it would.
-15. I can release a project that uses any of the calls, without adding others.
+15. A move never takes a procedure from its queue. It returns false instead, so a watchdog that's already queued has to be canceled.
+16. I can release a project that uses any of the calls, without adding others.
 
 ## Other rules
 - A wait whose deadline has already been reached times out at once, unless it lets in a user procedure that's already queued.
@@ -37,5 +38,4 @@
 - A timer whose next tick never comes can still be rearmed. It keeps the procedure until it's moved or canceled, or its thread exits.
 - `cancel` traces only "cancel", with no "release". A `cancel` or `rearm` that changes nothing isn't traced.
 - If canceling empties the queue before an interrupted wait has started a user procedure, one that's queued before the thread wakes still runs in that wait.
-- A move's ticks are new ones. So a timer that's moved into the past reports each tick from there on, even at a time that it has reported before.
 - A queued timer can't be moved even to its own tick, since it would be queued a second time.

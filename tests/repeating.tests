@@ -117,3 +117,20 @@ test "making a period below 1 panics" {
     _ = set(edit kernel, kernel.spawn(), :kernel, "A", at: 0, period)
   }) fails tasks.StopReport { .. }
 }
+
+test "a procedure that takes its whole period and rearms its timer keeps its thread from waking" {
+  var kernel = new_kernel()
+  thread = kernel.spawn()
+  _ = kernel.wait(thread, deadline: 50)
+  timer = set(edit kernel, thread, each(:kernel, :service), "A", at: 10, period: 10)
+  kernel.advance_to(10)
+  for _ in 0..100 {
+    a = start(edit kernel, thread, "A")
+    kernel.advance_to(kernel.now + 10)
+    expect kernel.rearm(timer, "A") is none
+    kernel.finish(thread, a)
+  }
+
+  // It wakes once a run leaves the timer idle.
+  expect drain(edit kernel) == ["A", "1 timed_out"]
+}
