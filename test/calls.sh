@@ -8,9 +8,10 @@ package=$PWD
 projects=$(mktemp -d)
 trap 'rm -rf "$projects"' EXIT
 
-# These two take longest to prove, so they're left to slow/call_pairs.sh.
+# These three take longest to prove, so they're left to slow/call_pairs.sh.
 if [ $# = 0 ]; then
-  set -- $(sed -n 's/^pub fn Dispatcher\.\([a-z_]*\).*/\1/p' apc.stet | grep -vx 'poll\|advance_to')
+  set -- $(sed -n 's/^pub fn Dispatcher\.\([a-z_]*\).*/\1/p' apc.stet |
+    grep -Evx 'advance_to|cancel|poll')
 fi
 
 # Prints a function that passes its parameters on to the call.
