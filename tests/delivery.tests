@@ -1,4 +1,3 @@
-import apc
 import ./helpers { drain, new_kernel, send, start }
 
 test "procedures run by privilege, and in order within a level" {
@@ -72,7 +71,7 @@ test "threads take turns" {
 }
 
 test "when the records run out, new requests are refused and old ones still complete" {
-  var kernel = apc.Dispatcher<Text>.new(max_threads: 1, max_records: 2)
+  var kernel = new_kernel(max_threads: 1, max_records: 2)
   thread = kernel.spawn()
   expect kernel.spawn() fails :out_of_threads
 
@@ -86,7 +85,7 @@ test "when the records run out, new requests are refused and old ones still comp
 }
 
 test "a procedure can reuse its own record, as a repeating timer does" {
-  var kernel = apc.Dispatcher<Text>.new(max_threads: 1, max_records: 1)
+  var kernel = new_kernel(max_threads: 1, max_records: 1)
   thread = kernel.spawn()
   send(edit kernel, thread, :kernel, "tick")
   tick = start(edit kernel, thread, "tick")

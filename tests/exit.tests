@@ -15,7 +15,7 @@ test "exit hands back every queued procedure, in order within its level" {
 }
 
 test "a thread isn't gone until its requests in flight have ended" {
-  var kernel = apc.Dispatcher<Text>.new(max_threads: 1, max_records: 3)
+  var kernel = new_kernel(max_threads: 1, max_records: 3)
   thread = kernel.spawn()
   late = kernel.reserve(thread, :kernel)
   canceled = kernel.reserve(thread, :user)
@@ -32,7 +32,7 @@ test "a thread isn't gone until its requests in flight have ended" {
 }
 
 test "a gone thread's handles don't reach the thread that takes its place" {
-  var kernel = apc.Dispatcher<Text>.new(max_threads: 1, max_records: 1)
+  var kernel = new_kernel(max_threads: 1, max_records: 1)
   first = kernel.spawn()
   first_wait = kernel.wait(first, deadline: 0)
   expect drain(edit kernel) == ["1 timed_out"]

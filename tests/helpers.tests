@@ -1,10 +1,18 @@
 import apc { Dispatcher, Period, Privilege, ProcedureId, Thread, Ticks, Timer }
 
 // In these tests, a procedure is just its name.
-pub fn new_kernel() -> Dispatcher<Text> { Dispatcher<Text>.new(max_threads: 3, max_records: 8) }
+pub fn new_kernel(
+  max_threads: u32 = 3,
+  max_records: u32 = 8,
+  max_events: u32 = 0,
+  number: Int = 0,
+) -> Dispatcher<Text> {
+  Dispatcher<Text>.new(max_threads, max_records, max_events, number)
+}
 
-pub fn traced_kernel(max_records: u32 = 8) -> Dispatcher<Text> {
-  Dispatcher<Text>.new(max_threads: 3, max_records, max_events: 100)
+// Its trace has room for all of a test's events.
+pub fn traced_kernel(max_threads: u32 = 3, max_records: u32 = 8) -> Dispatcher<Text> {
+  new_kernel(max_threads, max_records, max_events: 100)
 }
 
 pub fn send(edit kernel: Dispatcher<Text>, thread: Thread, level: Privilege, name: Str) {

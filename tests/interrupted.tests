@@ -56,7 +56,7 @@ test "a user procedure that was queued too late is discarded if no wait permits 
 }
 
 test "a wait runs the user procedures that were queued when the first one started" {
-  var kernel = Dispatcher<Text>.new(max_threads: 1, max_records: 8, max_events: 1)
+  var kernel = new_kernel(max_threads: 1, max_records: 8, max_events: 1)
   thread = kernel.spawn()
   _ = kernel.wait(thread, is_interruptible: true)
   send(edit kernel, thread, :user, "A")

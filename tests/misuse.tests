@@ -1,4 +1,3 @@
-import apc { Dispatcher }
 import sim
 import tasks
 import ./helpers { drain, new_kernel, send, set }
@@ -28,7 +27,7 @@ test "nor can it take over an idle timer's record" {
 }
 
 test "handles from a larger dispatcher are turned away" {
-  var small = Dispatcher<Text>.new(max_threads: 1, max_records: 1), large = new_kernel()
+  var small = new_kernel(max_threads: 1, max_records: 1), large = new_kernel()
   _ = small.wait(small.spawn())
   _ = large.spawn()
   thread = large.spawn()

@@ -126,7 +126,7 @@ test "an idle timer that's moved keeps its place at exit" {
 }
 
 test "neither a canceled timer nor another dispatcher's moves the one that has its record" {
-  var kernel = traced_kernel(max_records: 1), other = Dispatcher<Text>.new(1, 1, number: 1)
+  var kernel = traced_kernel(max_records: 1), other = new_kernel(1, 1, number: 1)
   thread = kernel.spawn()
   canceled = set(edit kernel, thread, :kernel, "A", at: 50)
   expect kernel.cancel(canceled) == "A"

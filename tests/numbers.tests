@@ -4,10 +4,10 @@ import apc { Dispatcher, Thread, Timer, Wait }
 import runtime
 import sim
 import tasks
-import ./helpers { drain, run, send, set, start }
+import ./helpers { drain, new_kernel, run, send, set, start }
 
 fn numbered(number: Int) -> Dispatcher<Text> {
-  Dispatcher<Text>.new(max_threads: 1, max_records: 2, max_events: 20, number)
+  new_kernel(max_threads: 1, max_records: 2, max_events: 20, number)
 }
 
 test "a dispatcher's number shows in neither its ids nor its trace" {
@@ -100,6 +100,7 @@ test "another dispatcher's reservation panics, even if its id is reserved here t
 }
 
 test "a dispatcher that's given no number has the number 0" {
+  // `new_kernel` would pass a default of its own.
   var unnumbered = Dispatcher<Text>.new(1, 2, 20), zero = numbered(0), one = numbered(1)
   thread = unnumbered.spawn()
   expect thread != one.spawn() and thread == zero.spawn()

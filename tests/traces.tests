@@ -1,8 +1,8 @@
 import apc { Dispatcher }
-import ./helpers { drain, new_kernel, send, start }
+import ./helpers { drain, new_kernel, send, start, traced_kernel }
 
 test "a trace shows nesting, and what delayed each procedure" {
-  var kernel = Dispatcher<Text>.new(max_threads: 1, max_records: 4, max_events: 100)
+  var kernel = traced_kernel(max_threads: 1, max_records: 4)
   thread = kernel.spawn()
   send(edit kernel, thread, :user, "a")
   kernel.advance_to(5)
@@ -46,7 +46,7 @@ test "a trace shows nesting, and what delayed each procedure" {
 }
 
 test "a trace shows borrowing, and the cleanup at exit" {
-  var kernel = Dispatcher<Text>.new(max_threads: 1, max_records: 4, max_events: 100)
+  var kernel = traced_kernel(max_threads: 1, max_records: 4)
   thread = kernel.spawn()
   late = kernel.reserve(thread, :user)
   _ = kernel.wait(thread, deadline: 10)
@@ -89,7 +89,7 @@ test "a trace shows borrowing, and the cleanup at exit" {
 }
 
 test "a trace shows which of two nested waits was settled" {
-  var kernel = Dispatcher<Text>.new(max_threads: 1, max_records: 1, max_events: 2)
+  var kernel = new_kernel(max_threads: 1, max_records: 1, max_events: 2)
   thread = kernel.spawn()
   _ = kernel.wait(thread, deadline: 1)
   send(edit kernel, thread, :service, "borrower")
@@ -101,7 +101,7 @@ test "a trace shows which of two nested waits was settled" {
 }
 
 test "a user procedure that interrupts a wait isn't traced as held" {
-  var kernel = Dispatcher<Text>.new(max_threads: 1, max_records: 1, max_events: 2)
+  var kernel = new_kernel(max_threads: 1, max_records: 1, max_events: 2)
   thread = kernel.spawn()
   _ = kernel.wait(thread, is_interruptible: true)
   send(edit kernel, thread, :user, "welcome")
@@ -111,7 +111,7 @@ test "a user procedure that interrupts a wait isn't traced as held" {
 
 test "a full trace keeps the latest events, and says how many it lost" {
   count = each(0..=7)
-  var kernel = Dispatcher<Text>.new(max_threads: 7, max_records: 0, max_events: 3)
+  var kernel = new_kernel(max_threads: 7, max_records: 0, max_events: 3)
   ids = List.filled_by(count, _ => kernel.spawn().id)
   expect kernel.trace.events().map(event => event.thread_id) == ids.last_items(3)
   expect kernel.trace.lost() == max(count - 3, 0)
@@ -119,7 +119,8 @@ test "a full trace keeps the latest events, and says how many it lost" {
 }
 
 test "nothing is traced unless it's asked for" {
-  var kernel = new_kernel()
+  // `new_kernel` would pass a default of its own.
+  var kernel = Dispatcher<Text>.new(max_threads: 3, max_records: 8)
   _ = kernel.spawn()
   expect kernel.trace.events() == []
 }
