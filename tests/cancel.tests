@@ -10,15 +10,15 @@ test "a canceled procedure leaves its wait's batch, and no later one takes its p
   c = set(edit kernel, thread, :user, "C", at: 0, period: 5)
   _ = kernel.wait(thread, is_interruptible: true)
 
-  :run(a_run) = kernel.poll(thread) else panic("A didn't start")
-  expect a_run.procedure == "A" and a_run.timer is none and a_run.ticks == 0
+  a_run = start(edit kernel, thread, "A")
+  expect a_run.timer is none and a_run.ticks == 0
   expect kernel.cancel(b) == "B"
   expect kernel.cancel(b) is none
   send(edit kernel, thread, :user, "D")
   kernel.finish(thread, a_run.id)
 
-  :run(c_run) = kernel.poll(thread) else panic("C didn't start")
-  expect c_run.procedure == "C" and c_run.ticks == 1
+  c_run = start(edit kernel, thread, "C")
+  expect c_run.ticks == 1
   kernel.advance_to(5)
   expect kernel.rearm(c, "E") is none
   kernel.finish(thread, c_run.id)
@@ -43,7 +43,7 @@ test "whichever procedures are canceled, the others keep their order and their b
   }
 
   send(edit kernel, thread, :user, "last")
-  kernel.finish(thread, first)
+  kernel.finish(thread, first.id)
   expect drain(edit kernel) == names.filter(name => name < "D") + ["1 interrupted"]
   _ = kernel.wait(thread, is_interruptible: true)
   expect drain(edit kernel) == names.filter(name => name >= "D") + ["last", "1 interrupted"]

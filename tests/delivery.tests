@@ -30,7 +30,7 @@ test "a service procedure is interrupted by a kernel one, but not by its peer" {
   send(edit kernel, thread, :service, "peer")
   send(edit kernel, thread, :kernel, "inner")
   expect drain(edit kernel) == ["inner"]
-  kernel.finish(thread, outer)
+  kernel.finish(thread, outer.id)
   expect drain(edit kernel) == ["peer"]
 }
 
@@ -90,6 +90,6 @@ test "a procedure can reuse its own record, as a repeating timer does" {
   send(edit kernel, thread, :kernel, "tick")
   tick = start(edit kernel, thread, "tick")
   send(edit kernel, thread, :kernel, "tock")
-  kernel.finish(thread, tick)
+  kernel.finish(thread, tick.id)
   expect drain(edit kernel) == ["tock"]
 }

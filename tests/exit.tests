@@ -1,5 +1,5 @@
 import apc
-import ./helpers { drain, new_kernel, run, send, set, start, traced_kernel }
+import ./helpers { discard, drain, new_kernel, run, send, set, start, traced_kernel }
 
 test "exit hands back every queued procedure, in order within its level" {
   var kernel = new_kernel()
@@ -56,7 +56,7 @@ test "exit can't cut a procedure or a wait short" {
   send(edit kernel, thread, :kernel, "stop")
   stop = start(edit kernel, thread, "stop")
   expect kernel.exit(thread) fails :in_procedure
-  kernel.finish(thread, stop)
+  kernel.finish(thread, stop.id)
   expect kernel.exit(thread) fails :waiting
 
   expect kernel.signal(wait)
@@ -94,11 +94,8 @@ test "exit ends a thread's timers, and their procedures are discarded" {
     ("B", 2, some(b)),
     ("D", 2, some(d)),
   ] {
-    :discard(call) = kernel.poll(thread) else panic("{name} wasn't discarded")
-    expect call.procedure == name
-      and call.delay == delay
-      and call.ticks == 0
-      and call.timer == timer
+    call = discard(edit kernel, thread, name)
+    expect call.delay == delay and call.ticks == 0 and call.timer == timer
   }
 
   expect kernel.poll(thread) is :gone and kernel.free_records() == 8
@@ -125,6 +122,7 @@ test "a timer that's set after the exit counts its delay from its tick, if that 
   kernel.exit(thread)
   kernel.advance_to(10)
   _ = kernel.set_timer(reservation, "late", at: 4, period: 1)
-  expect kernel.poll(thread) is :discard(call) and call.delay == 6 and call.ticks == 0
+  call = discard(edit kernel, thread, "late")
+  expect call.delay == 6 and call.ticks == 0
   expect kernel.poll(thread) is :gone
 }

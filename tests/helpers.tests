@@ -1,4 +1,4 @@
-import apc { Dispatcher, Period, Privilege, ProcedureId, Thread, Ticks, Timer }
+import apc { Delivery, Dispatcher, Period, Privilege, Thread, Ticks, Timer }
 
 // In these tests, a procedure is just its name.
 pub fn new_kernel(
@@ -40,10 +40,17 @@ pub fn run(edit kernel: Dispatcher<Text>, thread: Thread) -> (Text, Ticks, u64) 
 }
 
 // Starts the thread's next procedure, which has to have this name, and leaves it running.
-pub fn start(edit kernel: Dispatcher<Text>, thread: Thread, name: Str) -> ProcedureId {
+pub fn start(edit kernel: Dispatcher<Text>, thread: Thread, name: Str) -> Delivery<Text> {
   :run(call) = kernel.poll(thread) else panic("{name} didn't start")
   expect call.procedure == name
-  call.id
+  call
+}
+
+// Has the thread discard its next procedure, which has to have this name.
+pub fn discard(edit kernel: Dispatcher<Text>, thread: Thread, name: Str) -> Delivery<Text> {
+  :discard(call) = kernel.poll(thread) else panic("{name} wasn't discarded")
+  expect call.procedure == name
+  call
 }
 
 // Takes every step that's due in any thread, finishing each procedure at once, and lists them.

@@ -1,7 +1,7 @@
 // Which user procedures an interrupted wait runs before it ends.
 
 import apc { Dispatcher, Thread }
-import ./helpers { drain, new_kernel, send, start }
+import ./helpers { discard, drain, new_kernel, send, start }
 
 test "a user procedure that always queues another can't keep its thread from waking" {
   var kernel = new_kernel()
@@ -11,7 +11,7 @@ test "a user procedure that always queues another can't keep its thread from wak
     _ = kernel.wait(thread, deadline: 50, is_interruptible: true)
     callback = start(edit kernel, thread, "read")
     send(edit kernel, thread, :user, "read")
-    kernel.finish(thread, callback)
+    kernel.finish(thread, callback.id)
     expect kernel.poll(thread) is :wake(:interrupted)
   }
 }
@@ -23,7 +23,7 @@ fn leave_b_queued(edit kernel: Dispatcher<Text>, thread: Thread) {
   a = start(edit kernel, thread, "A")
   send(edit kernel, thread, :user, "B")
   kernel.advance_to(10)
-  kernel.finish(thread, a)
+  kernel.finish(thread, a.id)
   expect kernel.poll(thread) is :wake(:interrupted)
   expect kernel.poll(thread) is :nothing
   expect kernel.next_ready() is none and kernel.status(thread).records == 1
@@ -35,8 +35,8 @@ test "a user procedure that was queued too late runs in the next wait that permi
   leave_b_queued(edit kernel, thread)
 
   _ = kernel.wait(thread, deadline: 5, is_interruptible: true)
-  :run(call) = kernel.poll(thread) else panic("B didn't start")
-  expect call.procedure == "B" and call.delay == 10
+  call = start(edit kernel, thread, "B")
+  expect call.delay == 10
   kernel.finish(thread, call.id)
   expect kernel.poll(thread) is :wake(:interrupted)
 }
@@ -51,7 +51,7 @@ test "a user procedure that was queued too late is discarded if no wait permits 
   kernel.advance_to(50)
   expect kernel.poll(thread) is :wake(:timed_out)
   kernel.exit(thread)
-  expect kernel.poll(thread) is :discard(call) and call.procedure == "B" and call.delay == 50
+  expect discard(edit kernel, thread, "B").delay == 50
   expect kernel.poll(thread) is :gone
 }
 
@@ -63,13 +63,13 @@ test "a wait runs the user procedures that were queued when the first one starte
   send(edit kernel, thread, :kernel, "K")
   k = start(edit kernel, thread, "K")
   send(edit kernel, thread, :user, "B")
-  kernel.finish(thread, k)
+  kernel.finish(thread, k.id)
 
   a = start(edit kernel, thread, "A")
   send(edit kernel, thread, :user, "C")
   send(edit kernel, thread, :service, "S")
-  kernel.finish(thread, start(edit kernel, thread, "S"))
-  kernel.finish(thread, a)
+  kernel.finish(thread, start(edit kernel, thread, "S").id)
+  kernel.finish(thread, a.id)
   send(edit kernel, thread, :user, "D")
   expect "{kernel.trace}".ends_with("queue user #6, held for an interruptible wait")
   expect drain(edit kernel) == ["B", "1 interrupted"]
@@ -87,7 +87,7 @@ test "a user procedure's own wait doesn't let later ones into its thread's wait"
   send(edit kernel, thread, :user, "too late")
   _ = kernel.wait(thread, deadline: 0, is_interruptible: true)
   expect drain(edit kernel) == ["1 timed_out"]
-  kernel.finish(thread, first)
+  kernel.finish(thread, first.id)
   expect drain(edit kernel) == ["second", "1 interrupted"]
 }
 
@@ -96,7 +96,7 @@ test "kernel and service procedures run before the wait is reported, however lat
   thread = kernel.spawn()
   send(edit kernel, thread, :user, "only")
   _ = kernel.wait(thread, is_interruptible: true)
-  kernel.finish(thread, start(edit kernel, thread, "only"))
+  kernel.finish(thread, start(edit kernel, thread, "only").id)
   send(edit kernel, thread, :user, "too late")
   send(edit kernel, thread, :service, "service")
   send(edit kernel, thread, :kernel, "kernel")

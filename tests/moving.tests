@@ -1,7 +1,7 @@
 // Moving a timer to another time.
 
 import apc { Dispatcher, Period, Thread, Ticks, Timer }
-import ./helpers { drain, new_kernel, run, send, set, start, traced_kernel }
+import ./helpers { discard, drain, new_kernel, run, send, set, start, traced_kernel }
 
 test "a watchdog is pushed back with no free record, and keeps its handle" {
   var kernel = traced_kernel(max_records: 1)
@@ -15,8 +15,8 @@ test "a watchdog is pushed back with no free record, and keeps its handle" {
   expect kernel.poll(thread) is :nothing
 
   kernel.advance_to(163)
-  :run(call) = kernel.poll(thread) else panic("A didn't start")
-  expect call.procedure == "A" and call.timer == timer and call.delay == 3 and call.ticks == 1
+  call = start(edit kernel, thread, "A")
+  expect call.timer == timer and call.delay == 3 and call.ticks == 1
   kernel.finish(thread, call.id)
   expect not kernel.move_timer(timer, 200)
   expect kernel.free_records() == 1
@@ -88,7 +88,7 @@ test "an idle timer stays idle when it's moved" {
   kernel.advance_to(12)
   expect kernel.move_timer(timer, 35)
   expect kernel.next_deadline() is none
-  kernel.finish(thread, a)
+  kernel.finish(thread, a.id)
 
   kernel.advance_to(30)
   expect kernel.poll(thread) is :nothing
@@ -107,9 +107,7 @@ test "a moved timer is the last to end at exit, and none can be moved after that
   kernel.advance_to(5)
   kernel.exit(thread)
   expect not kernel.move_timer(b, 400)
-  for name in ["B", "A"] {
-    expect kernel.poll(thread) is :discard(call) and call.procedure == name and call.delay == 0
-  }
+  for name in ["B", "A"] { expect discard(edit kernel, thread, name).delay == 0 }
 
   expect kernel.poll(thread) is :gone
 }
@@ -191,7 +189,7 @@ test "a move takes no procedure out of a wait's batch, and adds none to it" {
   a = start(edit kernel, thread, "A")
   expect not kernel.move_timer(b, each(0, 100))
   expect kernel.move_timer(c, 0)
-  kernel.finish(thread, a)
+  kernel.finish(thread, a.id)
   expect drain(edit kernel) == ["B", "1 interrupted"]
   _ = kernel.wait(thread, is_interruptible: true)
   expect drain(edit kernel) == ["C", "1 interrupted"]

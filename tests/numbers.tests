@@ -35,7 +35,7 @@ test "a dispatcher refuses another's thread, and is left as it was" {
   expect foreign.id == 1 and own.id == 1 and foreign != own
 
   send(edit second, own, :kernel, "read")
-  read_id = start(edit second, own, "read")
+  read_id = start(edit second, own, "read").id
   before = ("{second.trace}", second.free_records(), second.status(own))
   expect second.status(foreign) fails :no_such_thread
   expect second.exit(foreign) fails :no_such_thread

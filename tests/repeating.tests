@@ -2,7 +2,7 @@
 
 import sim
 import tasks
-import ./helpers { drain, new_kernel, run, set, start, traced_kernel }
+import ./helpers { discard, drain, new_kernel, run, set, start, traced_kernel }
 
 test "a repeating timer merges the ticks that its thread misses, in one record" {
   var kernel = traced_kernel(max_records: 1)
@@ -25,14 +25,14 @@ test "a repeating timer merges the ticks that its thread misses, in one record" 
   expect kernel.next_deadline() == 50
 
   kernel.advance_to(50)
-  :run(b) = kernel.poll(thread) else panic("B didn't start")
-  expect b.procedure == "B" and b.delay == 0 and b.ticks == 1
+  b = start(edit kernel, thread, "B")
+  expect b.delay == 0 and b.ticks == 1
   kernel.advance_to(75)
   expect kernel.rearm(timer, "D") is none
   expect "{kernel.trace}".ends_with("| queue kernel #1, held by the thread's level")
   kernel.finish(thread, b.id)
-  :run(d) = kernel.poll(thread) else panic("D didn't start")
-  expect d.procedure == "D" and d.delay == 15 and d.ticks == 2
+  d = start(edit kernel, thread, "D")
+  expect d.delay == 15 and d.ticks == 2
 
   expect kernel.cancel(timer) is none and kernel.free_records() == 1
   expect kernel.rearm(timer, "E") == "E"
@@ -85,7 +85,7 @@ test "a timer's cost doesn't grow with its ticks, and a tick beyond the clock's 
   far = 1_000_000_000_000_000
   first = set(edit kernel, thread, :kernel, "A", at: 1, period: 1)
   kernel.advance_to(far)
-  :run(a) = kernel.poll(thread) else panic("A didn't start")
+  a = start(edit kernel, thread, "A")
   expect a.ticks == far and kernel.cancel(first) is none
   kernel.finish(thread, a.id)
 
@@ -106,7 +106,7 @@ test "a procedure that's waiting for a tick that never comes is discarded at exi
   expect kernel.rearm(timer, "B") is none
   expect kernel.poll(thread) is :nothing
   kernel.exit(thread)
-  expect kernel.poll(thread) is :discard(call) and call.procedure == "B" and call.delay == 0
+  expect discard(edit kernel, thread, "B").delay == 0
 }
 
 test "making a period below 1 panics" {
@@ -128,7 +128,7 @@ test "a procedure that takes its whole period and rearms its timer keeps its thr
     a = start(edit kernel, thread, "A")
     kernel.advance_to(kernel.now + 10)
     expect kernel.rearm(timer, "A") is none
-    kernel.finish(thread, a)
+    kernel.finish(thread, a.id)
   }
 
   // It wakes once a run leaves the timer idle.

@@ -1,6 +1,6 @@
 // When a timer's procedure is queued, and what its delivery says.
 
-import ./helpers { drain, new_kernel, run, send, set, traced_kernel }
+import ./helpers { drain, new_kernel, run, send, set, start, traced_kernel }
 
 test "a timer borrows its sleeping thread once the clock reaches it" {
   var kernel = traced_kernel()
@@ -12,8 +12,8 @@ test "a timer borrows its sleeping thread once the clock reaches it" {
   expect kernel.poll(thread) is :nothing
 
   kernel.advance_to(23)
-  :run(call) = kernel.poll(thread) else panic("A didn't start")
-  expect call.procedure == "A" and call.timer == timer and call.delay == 3 and call.ticks == 1
+  call = start(edit kernel, thread, "A")
+  expect call.timer == timer and call.delay == 3 and call.ticks == 1
   expect kernel.free_records() == 8
   kernel.finish(thread, call.id)
   expect kernel.next_deadline() == 50

@@ -18,7 +18,7 @@ test "a trace shows nesting, and what delayed each procedure" {
   kernel.advance_to(8)
   _ = kernel.set_level(thread, before)
   c = start(edit kernel, thread, "c")
-  for id in [c, b, a] { kernel.finish(thread, id) }
+  for call in [c, b, a] { kernel.finish(thread, call.id) }
   _ = drain(edit kernel)
 
   expect "{kernel.trace}" == """

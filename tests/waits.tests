@@ -9,7 +9,7 @@ test "a borrowed thread returns to its wait with the original deadline" {
     send(edit kernel, thread, each(:kernel, :service), "borrower")
     borrower = start(edit kernel, thread, "borrower")
     kernel.advance_to(time + 9)
-    kernel.finish(thread, borrower)
+    kernel.finish(thread, borrower.id)
     expect drain(edit kernel) == [] and kernel.next_deadline() == 100
   }
 
@@ -26,7 +26,7 @@ test "a signal that comes while the thread is borrowed is kept, even past the de
   expect kernel.signal(wait)
   kernel.advance_to(20)
   expect drain(edit kernel) == []
-  kernel.finish(thread, borrower)
+  kernel.finish(thread, borrower.id)
   expect drain(edit kernel) == ["1 signaled"]
 }
 
@@ -39,7 +39,7 @@ test "borrowing doesn't give a wait more time" {
   kernel.advance_to(10)
   expect not kernel.signal(wait)
   send(edit kernel, thread, :user, "too late")
-  kernel.finish(thread, borrower)
+  kernel.finish(thread, borrower.id)
   expect drain(edit kernel) == ["1 timed_out"]
 }
 
@@ -79,7 +79,7 @@ test "a user procedure's own wait doesn't let its peer in" {
   _ = kernel.wait(thread, deadline: 5, is_interruptible: true)
   kernel.advance_to(5)
   expect drain(edit kernel) == ["1 timed_out"]
-  kernel.finish(thread, first)
+  kernel.finish(thread, first.id)
   expect drain(edit kernel) == ["second", "1 interrupted"]
 }
 
@@ -92,7 +92,7 @@ test "a borrower's own wait leaves the thread's wait alone" {
   inner = kernel.wait(thread, deadline: each(20, 200))
   expect kernel.signal(inner)
   expect drain(edit kernel) == ["1 signaled"]
-  kernel.finish(thread, borrower)
+  kernel.finish(thread, borrower.id)
   expect drain(edit kernel) == [] and kernel.next_deadline() == 100
 }
 
@@ -122,7 +122,7 @@ test "a thread that was served earlier doesn't wake ahead of one that timed out 
   first = kernel.spawn()
   second = kernel.spawn()
   send(edit kernel, second, :kernel, "read")
-  kernel.finish(second, start(edit kernel, second, "read"))
+  kernel.finish(second, start(edit kernel, second, "read").id)
 
   _ = kernel.wait(first, deadline: 10)
   _ = kernel.wait(second, deadline: each(10, 20))
