@@ -84,7 +84,7 @@ test "when the records run out, new requests are refused and old ones still comp
   expect drain(edit kernel) == ["read", "next"]
 }
 
-test "a procedure can reuse its own record, as a repeating timer does" {
+test "a running procedure's record is already free for the next request" {
   var kernel = new_kernel(max_threads: 1, max_records: 1)
   thread = kernel.spawn()
   send(edit kernel, thread, :kernel, "tick")

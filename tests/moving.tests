@@ -123,21 +123,15 @@ test "an idle timer that's moved keeps its place at exit" {
   expect "{kernel.trace}".ends_with("release #1\n   0 thread 1  queue kernel #2")
 }
 
-test "neither a canceled timer nor another dispatcher's moves the one that has its record" {
-  var kernel = traced_kernel(max_records: 1), other = new_kernel(1, 1, number: 1)
+test "a canceled timer's handle doesn't move the timer that now has its record" {
+  var kernel = traced_kernel(max_records: 1)
   thread = kernel.spawn()
   canceled = set(edit kernel, thread, :kernel, "A", at: 50)
   expect kernel.cancel(canceled) == "A"
-  b = set(edit kernel, thread, :kernel, "B", at: 60)
-
-  other_thread = other.spawn()
-  other.release(other.reserve(other_thread, :kernel))
-  foreign = set(edit other, other_thread, :kernel, "theirs", at: 60)
-  expect foreign.id == b.id
+  _ = set(edit kernel, thread, :kernel, "B", at: 60)
 
   before = "{kernel.trace}"
   expect not kernel.move_timer(canceled, 10)
-  expect not kernel.move_timer(foreign, 10)
   expect "{kernel.trace}" == before and kernel.next_deadline() == 60
 }
 

@@ -1,4 +1,5 @@
-// Several dispatchers, as for several processors.
+// Several dispatchers, as for several processors, and what each does with a foreign handle, which
+// is one that another made.
 
 import apc { Dispatcher, Thread, Timer, Wait }
 import runtime
@@ -81,6 +82,17 @@ test "another dispatcher's timer is treated as over" {
   expect ("{second.trace}", second.free_records()) == idle
 }
 
+test "another dispatcher's timer doesn't move the one that has the same record and id here" {
+  var first = numbered(1), second = numbered(2)
+  foreign = set(edit first, first.spawn(), :kernel, "theirs", at: 60)
+  own = set(edit second, second.spawn(), :kernel, "ours", at: 60)
+  expect foreign.id == own.id
+
+  before = "{second.trace}"
+  expect not second.move_timer(foreign, 10)
+  expect "{second.trace}" == before and second.next_deadline() == 60
+}
+
 test "another dispatcher's reservation panics, even if its id is reserved here too" {
   sim.allow_panics(1)
   call = each("release", "queue", "set_timer")
@@ -105,6 +117,47 @@ test "a dispatcher that's given no number has the number 0" {
   thread = unnumbered.spawn()
   expect thread != one.spawn() and thread == zero.spawn()
 }
+
+// Dispatchers with the same number
+
+test "a foreign reservation can't take a free or queued record, even with equal numbers" {
+  sim.allow_panics(1)
+  is_record_queued = each(false, true)
+  is_released = each(false, true)
+  expect tasks.isolated(() => {
+    var ours = new_kernel(), theirs = new_kernel()
+    our_thread = ours.spawn()
+    their_thread = theirs.spawn()
+    if is_record_queued { send(edit ours, our_thread, :kernel, "ours") }
+    foreign = theirs.reserve(their_thread, :kernel)
+    if is_released { ours.release(foreign) } else { ours.queue(foreign, "theirs") }
+  }) fails tasks.StopReport { .. }
+}
+
+test "a foreign reservation can't take an idle timer's record, even with equal numbers" {
+  sim.allow_panics(1)
+  expect tasks.isolated(() => {
+    var ours = new_kernel(), theirs = new_kernel()
+    _ = set(edit ours, ours.spawn(), :kernel, "ours", at: 0, period: 10)
+    _ = drain(edit ours)
+    ours.release(theirs.reserve(theirs.spawn(), :kernel))
+  }) fails tasks.StopReport { .. }
+}
+
+test "handles from a larger dispatcher are turned away, even with equal numbers" {
+  var small = new_kernel(max_threads: 1, max_records: 1), large = new_kernel()
+  _ = small.wait(small.spawn())
+  _ = large.spawn()
+  thread = large.spawn()
+  expect not small.signal(large.wait(thread))
+  expect small.poll(thread) fails :no_such_thread
+
+  send(edit large, thread, :user, "in the first record")
+  timer = set(edit large, thread, :user, "in the second", at: 10)
+  expect small.cancel(timer) is none and small.rearm(timer, "X") == "X"
+}
+
+// Restarts
 
 const max_processors = 4
 
