@@ -1,5 +1,6 @@
 // Taking a timer's procedure back.
 
+import apc { Status }
 import ./helpers { drain, new_kernel, run, send, set, start }
 
 test "a canceled procedure leaves its wait's batch, and no later one takes its place" {
@@ -83,4 +84,42 @@ test "a timer that's canceled before its tick never runs" {
   kernel.advance_to(20)
   expect run(edit kernel, thread) == ("B", 0, 1)
   expect kernel.poll(thread) is :nothing
+}
+
+test "a thread loses its place in line only if canceling leaves it nothing to do" {
+  var kernel = new_kernel()
+  threads = List.filled_by(3, _ => kernel.spawn())
+  a = set(edit kernel, threads[0], :kernel, "A", at: 0)
+  _ = set(edit kernel, threads[0], :kernel, "B", at: 0)
+  c = set(edit kernel, threads[1], :kernel, "C", at: 0)
+  send(edit kernel, threads[2], :kernel, "D")
+  expect kernel.cancel(a) == "A"
+  expect kernel.cancel(c) == "C"
+  send(edit kernel, threads[1], :kernel, "E")
+  for (id, name) in [(1, "B"), (3, "D"), (2, "E")] {
+    expect kernel.next_ready() == threads[id - 1]
+    _ = start(edit kernel, threads[id - 1], name)
+  }
+}
+
+test "canceling a timer whose procedure is in progress changes only the count of records" {
+  var kernel = new_kernel(max_records: 4)
+  thread = kernel.spawn()
+  _ = kernel.reserve(thread, :kernel)
+  send(edit kernel, thread, :user, "U")
+  _ = set(edit kernel, thread, :service, "S", at: 90)
+  timer = set(edit kernel, thread, :kernel, "K", at: 0, period: 10)
+  _ = start(edit kernel, thread, "K")
+  _ = kernel.wait(thread)
+  before = kernel.status(thread)
+  expect before == Status {
+    level: :kernel,
+    procedures_in_progress: 1,
+    is_waiting: true,
+    has_exited: false,
+    records: 4,
+  }
+
+  expect kernel.cancel(timer) is none
+  expect kernel.status(thread) == Status { ..before, records: 3 } and kernel.free_records() == 1
 }

@@ -70,6 +70,19 @@ test "threads take turns" {
   expect drain(edit kernel) == ["busy 1", "quiet", "busy 2", "busy 3"]
 }
 
+test "a thread loses its place in line only if a region or a level leaves it nothing to do" {
+  var kernel = new_kernel()
+  threads = List.filled_by(3, _ => kernel.spawn())
+  for thread in threads { send(edit kernel, thread, :kernel, "for {thread.id}") }
+  kernel.enter(threads[0], :guarded)
+  kernel.leave(threads[0], :guarded)
+  _ = kernel.set_level(threads[1], :service)
+  for id in [2, 3, 1] {
+    expect kernel.next_ready() == threads[id - 1]
+    _ = start(edit kernel, threads[id - 1], "for {id}")
+  }
+}
+
 test "when the records run out, new requests are refused and old ones still complete" {
   var kernel = new_kernel(max_threads: 1, max_records: 2)
   thread = kernel.spawn()

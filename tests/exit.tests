@@ -126,3 +126,19 @@ test "a timer that's set after the exit counts its delay from its tick, if that 
   expect call.delay == 6 and call.ticks == 0
   expect kernel.poll(thread) is :gone
 }
+
+test "a user procedure that the thread's level holds off is discarded if it exits at that level" {
+  var kernel = traced_kernel()
+  thread = kernel.spawn()
+  _ = kernel.set_level(thread, :user)
+  _ = kernel.wait(thread, deadline: 10, is_interruptible: true)
+  send(edit kernel, thread, :user, "U")
+  expect "{kernel.trace}".ends_with("queue user #1, held by the thread's level")
+  expect kernel.poll(thread) is :nothing
+
+  kernel.advance_to(10)
+  expect kernel.poll(thread) is :wake(:timed_out)
+  kernel.exit(thread)
+  expect discard(edit kernel, thread, "U").delay == 10
+  expect kernel.poll(thread) is :gone
+}

@@ -73,3 +73,16 @@ test "timers for the same time go in the order that they were set, and not reser
   kernel.advance_to(5)
   expect drain(edit kernel) == ["A", "B", "C"]
 }
+
+test "a finished timer's handle doesn't reach the plain procedure that now has its record" {
+  var kernel = new_kernel(max_records: 1)
+  thread = kernel.spawn()
+  timer = set(edit kernel, thread, :kernel, "A", at: 0)
+  expect drain(edit kernel) == ["A"]
+  send(edit kernel, thread, :kernel, "B")
+  expect kernel.cancel(timer) is none
+  expect not kernel.move_timer(timer, 9)
+  expect kernel.rearm(timer, "X") == "X"
+  b = start(edit kernel, thread, "B")
+  expect b.id == 2 and b.timer is none and b.ticks == 0
+}

@@ -118,6 +118,16 @@ test "a full trace keeps the latest events, and says how many it lost" {
   expect "{kernel.trace}".starts_with("({count - 3} earlier event") == (count > 3)
 }
 
+test "a full trace prints its count of lost events on a line of its own" {
+  var kernel = new_kernel(max_events: 2)
+  for _ in 0..3 { _ = kernel.spawn() }
+  expect "{kernel.trace}" == """
+    (1 earlier event lost)
+       0 thread 2  spawn
+       0 thread 3  spawn
+    """
+}
+
 test "nothing is traced unless it's asked for" {
   // `new_kernel` would pass a default of its own.
   var kernel = Dispatcher<Text>.new(max_threads: 3, max_records: 8)

@@ -1,4 +1,4 @@
-import ./helpers { drain, new_kernel, send, start }
+import ./helpers { drain, new_kernel, send, start, traced_kernel }
 
 test "a borrowed thread returns to its wait with the original deadline" {
   var kernel = new_kernel()
@@ -139,4 +139,38 @@ test "a sleeping thread can't act" {
   expect kernel.enter(thread, :guarded) fails :waiting
   expect kernel.leave(thread, :critical) fails :waiting
   expect kernel.set_level(thread, :kernel) fails :waiting
+}
+
+test "waits at every depth time out in the order of their deadlines, and wake from the top down" {
+  var kernel = traced_kernel()
+  first = kernel.spawn()
+  second = kernel.spawn()
+  _ = kernel.wait(first, deadline: 25)
+  _ = kernel.wait(second, deadline: 40)
+  send(edit kernel, second, :service, "S")
+  s = start(edit kernel, second, "S")
+  _ = kernel.wait(second, deadline: 30)
+  send(edit kernel, second, :kernel, "K")
+  k = start(edit kernel, second, "K")
+  expect "{kernel.trace}".contains("thread 2  | borrowed from its wait\n")
+  _ = kernel.wait(second, deadline: 20)
+  expect kernel.next_deadline() == 20
+
+  kernel.advance_to(50)
+  expect "{kernel.trace}".ends_with("""
+       0 thread 2  | | wait until 20
+      50 thread 2  | | wait settled: timed_out
+      50 thread 1  wait settled: timed_out
+      50 thread 2  | wait settled: timed_out
+      50 thread 2  wait settled: timed_out
+    """)
+
+  expect kernel.next_deadline() is none
+  expect kernel.next_ready() == second
+  for call in [k, s] {
+    expect kernel.poll(second) is :wake(:timed_out)
+    kernel.finish(second, call.id)
+  }
+
+  expect kernel.poll(second) is :wake(:timed_out)
 }
