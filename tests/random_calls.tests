@@ -81,30 +81,57 @@ fn run(seed: u32, steps: Int, max_events: u32, timer_share: F64) -> Set<Text> {
   trial.seen
 }
 
+// What a step can do. Each action's chance is in proportion to its weight.
+table Action         | weight: Size {
+  exit               | 1
+  spawn              | 3
+  reserve            | 16
+  complete           | 15
+  change_protection  | 6
+  drop_protection    | 7
+  wait               | 10
+  signal_recent_wait | 5
+  signal_thread      | 3
+  advance            | 5
+  poll               | 7
+  serve_one          | 12
+  rearm              | 8
+  cancel             | 2
+  move_timer         | 8
+  finish             | 10
+}
+
+// Has each action as many times as its weight.
+const weighted_actions: List<Action> =
+  Action.all.flat_map(action => List.filled(action.weight, action))
+
 fn Trial.step(edit self) {
   thread = @pick_thread()
-  match @rng.below(118) {
-    0 => @compare(@plain.exit(thread.id), done(() => @kernel.exit(thread)))
-    1..=3 => @spawn()
-    4..=19 => @reserve(thread)
-    20..=34 => if @reservations.size > 0 { @complete(@rng.below(@reservations.size)) }
-    35..=40 => @change_protection(thread)
-    41..=47 => @drop_protection(thread)
-    48..=57 => @wait(thread)
-    58..=62 => if @waits.size > 0 { @signal(@waits.size - 1 - @rng.below(min(@waits.size, 8))) }
-    63..=65 => if @plain.threads.has(thread.id) and @plain.top(thread.id).sleep is some(wait) {
+  match weighted_actions[@rng.below(weighted_actions.size)] {
+    :exit => @compare(@plain.exit(thread.id), done(() => @kernel.exit(thread)))
+    :spawn => @spawn()
+    :reserve => @reserve(thread)
+    :complete => if @reservations.size > 0 { @complete(@rng.below(@reservations.size)) }
+    :change_protection => @change_protection(thread)
+    :drop_protection => @drop_protection(thread)
+    :wait => @wait(thread)
+    :signal_recent_wait => if @waits.size > 0 {
+      @signal(@waits.size - 1 - @rng.below(min(@waits.size, 8)))
+    }
+    :signal_thread => if @plain.threads.has(thread.id)
+        and @plain.top(thread.id).sleep is some(wait) {
       @signal(wait)
     }
-    66..=70 => {
+    :advance => {
       @plain.advance_to(@plain.now + @rng.below(4))
       @kernel.advance_to(@plain.now)
     }
-    71..=77 => @poll(thread)
-    78..=89 => @serve_one()
-    90..=97 => if @pick_timer() is some(timer) { @rearm(timer) }
-    98..=99 => if @pick_timer() is some(timer) { @cancel(timer) }
-    100..=107 => if @pick_timer() is some(timer) { @move_timer(timer) }
-    else => @finish(thread, is_mistaken: @rng.chance(0.1))
+    :poll => @poll(thread)
+    :serve_one => @serve_one()
+    :rearm => if @pick_timer() is some(timer) { @rearm(timer) }
+    :cancel => if @pick_timer() is some(timer) { @cancel(timer) }
+    :move_timer => if @pick_timer() is some(timer) { @move_timer(timer) }
+    :finish => @finish(thread, is_mistaken: @rng.chance(0.1))
   }
 }
 
