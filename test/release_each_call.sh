@@ -4,14 +4,12 @@
 #
 # To try other sets of calls, pass each as an argument, such as `reserve,queue`.
 set -e
-package=$PWD
-projects=$(mktemp -d)
-trap 'rm -rf "$projects"' EXIT
+. test/support/scratch.sh
 
 # These three take longest to prove, so they're left to slow/call_pairs.sh.
 if [ $# = 0 ]; then
-  set -- $(sed -n 's/^pub fn Dispatcher\.\([a-z_]*\).*/\1/p' apc.stet |
-    grep -Evx 'advance_to|cancel|poll')
+  all_calls=$(list_calls)
+  set -- $(echo "$all_calls" | grep -Evx 'advance_to|cancel|poll')
 fi
 
 # Prints a function that passes its parameters on to the call.
@@ -40,24 +38,21 @@ caller() {
     next_ready) takes= gives='-> apc.Thread?' ;;
     poll) takes='a: apc.Thread' gives="-> apc.Step<Int> $refused" ;;
     finish) takes='a: apc.Thread, b: apc.ProcedureId' gives=$refused ;;
-    *) echo "test/calls.sh needs a line for $1" >&2; exit 1 ;;
+    *) echo "$0 needs a line for $1" >&2; exit 1 ;;
   esac
 
   arguments=$(echo "$takes" | sed 's/take //; s/: [^,]*//g')
   echo "pub fn call_$1(edit kernel: Kernel, $takes) $gives { kernel.$1($arguments) }"
 }
 
-cd "$projects"
-stet new caller package empty
-cd caller
-stet add "$package" kernel/apc
+enter_new_importer caller package
 
 failed=
 for calls; do
   printf 'pub module\n\nimport kernel/apc { Dispatcher, Refusal }\n\n' > caller.stet
   echo 'pub type Kernel = Dispatcher<Int>' >> caller.stet
   for call in $(echo "$calls" | tr , ' '); do caller "$call" >> caller.stet; done
-  stet release || failed="$failed $calls"
+  { stet prove && stet release; } || failed="$failed $calls"
 done
 
 if [ -n "$failed" ]; then

@@ -2,16 +2,9 @@
 # Checks the limits that README.md gives for a project that imports this package, and the ways round
 # them. If something here is no longer rejected, take its limit out of README.md.
 set -e
-package=$PWD
-projects=$(mktemp -d)
-trap 'rm -rf "$projects"' EXIT
+. test/support/scratch.sh
 
-cd "$projects"
-stet new driver package empty
-stet new program tool empty
-
-cd "$projects/driver"
-stet add "$package" kernel/apc
+enter_new_importer driver package
 
 # The driver's release has to fail, and say this.
 is_rejected() {
@@ -93,9 +86,7 @@ write_handler 'List<Int>' 'queue(reservation, job)' \
 stet release
 
 # A handler can keep its recursive type, and claim that it needs no memory.
-cd "$projects/program"
-stet add "$package" kernel/apc
-rm -f src/main.tests
+enter_new_importer program tool
 cat > src/main.stet <<'END'
 import cost
 import kernel/apc { Dispatcher, Reservation }

@@ -1,15 +1,11 @@
 #!/bin/sh
-# Releases another project that adds this package. Its release proves the package's preconditions
-# again, for its own type of procedure, and by rules that differ from those of `stet prove` here.
+# Releases and runs a kernel that queues, sets a timer and polls. Its release proves the package's
+# preconditions again, for its own type of procedure, and by rules that differ from those of
+# `stet prove` here.
 set -e
-package=$PWD
-project=$(mktemp -d)
-trap 'rm -rf "$project"' EXIT
+. test/support/scratch.sh
 
-stet new "$project" tool empty
-cd "$project"
-stet add "$package" kernel/apc
-rm -f src/main.tests
+enter_new_importer program tool
 cat > src/main.stet <<'END'
 import kernel/apc { Dispatcher, Reservation }
 

@@ -1,16 +1,9 @@
 #!/bin/sh
-# Releases projects that leave polling to a kernel, and so use only a few of the calls.
+# Releases a package and a program that queue procedures, and leave polling to a kernel.
 set -e
-package=$PWD
-projects=$(mktemp -d)
-trap 'rm -rf "$projects"' EXIT
+. test/support/scratch.sh
 
-cd "$projects"
-stet new disk package empty
-stet new program tool empty
-
-cd "$projects/disk"
-stet add "$package" kernel/apc
+enter_new_importer disk package
 cat > disk.stet <<'END'
 pub module
 
@@ -28,22 +21,7 @@ END
 stet prove
 stet release
 
-cat > disk.stet <<'END'
-pub module
-
-import kernel/apc { Dispatcher, Ticks, Timer }
-
-pub fn push_back(edit kernel: Dispatcher<Int>, timer: Timer, at: Ticks) -> Bool {
-  kernel.move_timer(timer, at)
-}
-END
-
-stet prove
-stet release
-
-cd "$projects/program"
-stet add "$package" kernel/apc
-rm -f src/main.tests
+enter_new_importer program tool
 cat > src/main.stet <<'END'
 import kernel/apc { Dispatcher }
 
