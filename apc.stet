@@ -6,6 +6,7 @@
 
 pub module
 
+part dispatcher/threads
 part proofs/invariants
 
 import ./core/context { Frame, WaitState }
@@ -244,9 +245,6 @@ pub unique type Dispatcher<P: Owned> {
       and Int(@pool.last_id) >= Int(old @pool.last_id)
   }
 
-// The id in a vacant slot.
-const no_thread = 0
-
 // A thread's own code can be in a wait, and so can a procedure of each privilege.
 const waits_per_thread = 4
 
@@ -274,116 +272,6 @@ pub fn Dispatcher.new(
     pool: Pool<P>.new(max_records, max_threads, dispatcher: number),
     deadlines: Deadlines.new(Int(max_threads) * waits_per_thread),
     trace: Trace.new(max_events),
-  }
-}
-
-// Threads
-
-// Adds a thread that's running at the normal level.
-pub fn Dispatcher.spawn(edit self) -> Thread fails Refusal {
-  claim never allocates
-
-  // It takes a vacant slot whenever there is one, and never revives an old handle.
-  claim fails == every state in old @threads { state.id != no_thread }
-  claim if succeeds {
-    @is_awake(result) and @running(result) == Frame {} and old @last_thread_id < result.id
-  }
-
-  claim every other: Thread {
-    @is_live(other) == ((old self).is_live(other) or (succeeds and other == result))
-  }
-
-  slot = @vacant.pop() else fail :out_of_threads
-  @last_thread_id += 1
-  @threads[slot] = ThreadState { id: @last_thread_id }
-  @log(slot, :spawned)
-  Thread { dispatcher: @number, slot, id: @last_thread_id }
-}
-
-// Ends the thread, which has to be running its own code, and its timers. From then on `poll`
-// discards each of its procedures, including those queued later, and returns `:gone` once it has no
-// records left.
-pub fn Dispatcher.exit(edit self, thread: Thread) fails Refusal {
-  claim never allocates
-
-  claim if not (old self).has(thread) { fails :no_such_thread }
-  claim succeeds == ((old self).is_awake(thread) and (old @threads)[thread.slot].context.depth == 0)
-  claim every other: Thread {
-    @is_live(other) == ((old self).is_live(other) and not (succeeds and other == thread))
-  }
-
-  // Its idle timers give up their records, and its armed ones are queued. No others are touched.
-  claim if succeeds {
-    every timer: Timer {
-      identical(@pool.timer(timer), after_exit((old @pool).timer(timer), thread.slot, @now))
-    }
-  }
-
-  claim adds_only_timers(old @pool, @pool)
-
-  // Each record that it frees was the thread's, and it frees none if no timer is idle.
-  claim if succeeds { frees_only_idle_timers(old @pool, @pool, thread.slot) }
-
-  slot = @live_slot(thread)
-  edit state = @threads[slot]
-  if state.context.depth > 0 { fail :in_procedure }
-  state.context.check_awake()
-  state.has_exited = true
-  @log(slot, :exited)
-  @mark_if_ready(slot)
-  @end_timers(slot)
-}
-
-fn Dispatcher.end_timers(edit self, slot: u32) {
-  proved require @threads.get(slot)?.has_exited == true
-  proved require @threads[slot].has_work() == @ready.has(slot)
-  claim only_delivery_changed(old self, self) and only_cleaned_up(old self, self, slot)
-  claim every timer: Timer {
-    identical(@pool.timer(timer), after_exit((old @pool).timer(timer), slot, @now))
-  }
-
-  var next = @pool.first_timer(slot)
-  while next is some(timer) {
-    decreases (old @pool).turns() - turn_of(old @pool, next)
-    invariant @pool.turns() == (old @pool).turns()
-    invariant if next is some(first) {
-      @pool.timer(first)?.target.thread_slot == slot and turn_of(old @pool, next) < @pool.turns()
-    }
-
-    invariant every other: Timer {
-      before = (old @pool).timer(other)
-      is_done = next is none or turn_of(old @pool, other) < turn_of(old @pool, next)
-      identical(@pool.timer(other), if is_done { after_exit(before, slot, @now) } else { before })
-    }
-
-    invariant only_delivery_changed(old self, self) and only_cleaned_up(old self, self, slot)
-
-    next = @pool.timer_after(timer)
-    match @pool.stage(timer) else never {
-      :armed => @queue_timer(timer)
-      :queued => {}
-      :idle => {
-        @log(slot, :released(timer.id))
-        @pool.end_timer(timer)
-        @threads[slot].records -= 1
-        @mark_if_ready(slot)
-      }
-    }
-  }
-}
-
-pub fn Dispatcher.status(self, thread: Thread) -> Status fails Refusal {
-  claim never allocates
-
-  claim if @has(thread) { succeeds } else { fails :no_such_thread }
-
-  state = @threads[@slot_of(thread)]
-  Status {
-    level: state.context.top().level,
-    procedures_in_progress: state.context.depth,
-    is_waiting: state.context.top().wait is not none,
-    has_exited: state.has_exited,
-    records: state.records,
   }
 }
 
@@ -1279,45 +1167,10 @@ inline fn Dispatcher.log_at(edit self, slot: u32, depth: Depth, kind: EventKind)
   @trace.record(Event { time: @now, thread_id: @threads[slot].id, depth, kind })
 }
 
-fn Dispatcher.live_slot(self, thread: Thread) -> u32 fails Refusal {
-  slot = @slot_of(thread)
-  if @threads[slot].has_exited { fail :exited }
-  slot
-}
-
-fn Dispatcher.slot_of(self, thread: Thread) -> u32 fails Refusal {
-  if thread.dispatcher != @number or @threads.get(thread.slot)?.id != thread.id {
-    fail :no_such_thread
-  }
-
-  thread.slot
-}
-
 // The terms that the claims use
 
 pub spec fn Dispatcher.has_same_number(self, other: Dispatcher<P>) -> Bool {
   @number == other.number
-}
-
-// Whether this dispatcher has spawned the thread, and hasn't yet reported it as gone.
-pub spec fn Dispatcher.has(self, thread: Thread) -> Bool {
-  thread.dispatcher == @number and @threads.get(thread.slot)?.id == thread.id
-}
-
-pub spec fn Dispatcher.is_live(self, thread: Thread) -> Bool {
-  @has(thread) and not @threads[thread.slot].has_exited
-}
-
-// Whether the thread is running code, which can then make calls.
-pub spec fn Dispatcher.is_awake(self, thread: Thread) -> Bool {
-  @is_live(thread) and @running(thread).wait is none
-}
-
-// The thread's innermost code.
-spec fn Dispatcher.running(self, thread: Thread) -> Frame {
-  require @has(thread)
-
-  @threads[thread.slot].context.top()
 }
 
 // Whether polling the thread would return a step. The claims on `poll` say when that is.
@@ -1502,17 +1355,6 @@ spec fn queued<P: Owned>(timer: TimerState<P>?, now: Ticks) -> TimerState<P>? {
   (try timer).queued(now)
 }
 
-// What becomes of a timer when the thread in that slot exits.
-spec fn after_exit<P: Owned>(timer: TimerState<P>?, slot: u32, now: Ticks) -> TimerState<P>? {
-  state = try timer
-  if state.target.thread_slot != slot { return state }
-  match state.stage {
-    :armed => state.queued(now)
-    :queued => state
-    :idle => none
-  }
-}
-
 // Each queue has all that it had, followed only by the procedures of its timers that were armed.
 spec fn adds_only_timers<P: Owned>(before: Pool<P>, after: Pool<P>) -> Bool {
   every target: Target {
@@ -1525,12 +1367,6 @@ spec fn adds_only_timers<P: Owned>(before: Pool<P>, after: Pool<P>) -> Bool {
       }
     }
   }
-}
-
-spec fn frees_only_idle_timers<P: Owned>(before: Pool<P>, after: Pool<P>, slot: u32) -> Bool {
-  freed = after.free_count - before.free_count
-  freed == before.records_of(slot) - after.records_of(slot)
-    and (freed == 0 or any timer: Timer { before.timer(timer)?.stage == :idle })
 }
 
 // The code that's in progress in live threads keeps its levels and regions, apart from the running

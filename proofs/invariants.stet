@@ -2,24 +2,6 @@
 
 part of apc
 
-// `vacant` has just the slots with no thread, and nothing is left in those.
-spec fn slots_agree(threads: [ThreadState], vacant: SlotQueue, last_id: Int) -> Bool {
-  every slot, state in threads {
-    state.id <= last_id
-      and vacant.has(slot) == (state.id == no_thread)
-      and (state.id != no_thread or identical(state, ThreadState { id: no_thread }))
-  }
-}
-
-// A thread that has exited is in the middle of nothing.
-spec fn exits_are_clean(threads: [ThreadState]) -> Bool {
-  every state in threads {
-    if state.has_exited {
-      state.context.depth == 0 and state.context.frames[0].wait is none
-    }
-  }
-}
-
 // Only an interrupted wait has a batch.
 spec fn batches_agree(threads: [ThreadState]) -> Bool {
   every state in threads {
@@ -97,11 +79,6 @@ spec fn pool_agrees<P: Owned>(threads: [ThreadState], pool: Pool<P>) -> Bool {
     }
 }
 
-// No timer comes after all of them.
-spec fn turn_of<P: Owned>(pool: Pool<P>, timer: Timer?) -> Int {
-  if timer is some(named) and pool.timer(named) is some(state) { state.turn } else { pool.turns() }
-}
-
 // The clock and the counters are as they were, and the trace has only been added to.
 spec fn only_delivery_changed<P: Owned>(before: Dispatcher<P>, after: Dispatcher<P>) -> Bool {
   after.number == before.number
@@ -141,24 +118,6 @@ spec fn has_received<P: Owned>(
     and every key: Int {
       is_dropped = is_interrupted and key == slot * waits_per_thread
       after.deadlines.get(key) == if is_dropped { none } else { before.deadlines.get(key) }
-    }
-}
-
-// All that has changed is that some timers of the thread in that slot were queued or released.
-spec fn only_cleaned_up<P: Owned>(before: Dispatcher<P>, after: Dispatcher<P>, slot: u32) -> Bool {
-  adds_only_timers(before.pool, after.pool)
-    and frees_only_idle_timers(before.pool, after.pool, slot)
-    and records.keeps_reservations(before.pool, after.pool, none)
-    and after.pool.last_id == before.pool.last_id
-    and (every key: Int { after.deadlines.get(key) == before.deadlines.get(key) })
-    and every other, was in before.threads {
-      after.threads.get(other) is some(state)
-        and if other == slot {
-          identical(state, ThreadState { ..was, queues: state.queues, records: state.records })
-            and after.ready.has(slot) == state.has_work()
-        } else {
-          identical(state, was) and after.ready.has(other) == before.ready.has(other)
-        }
     }
 }
 

@@ -18,7 +18,8 @@ enter_new_importer() {
 # missed would silently go untested.
 list_calls() {
   call_count=22
-  found=$(sed -n 's/^pub fn Dispatcher\.\([a-z_]*\).*/\1/p' "$package"/apc.stet)
+  found=$(sed -n 's/^pub fn Dispatcher\.\([a-z_]*\).*/\1/p' \
+    "$package"/apc.stet "$package"/dispatcher/*.stet)
   if [ "$(echo "$found" | wc -w)" -ne $call_count ]; then
     echo "test/support/scratch.sh expects $call_count calls, and found these:" $found >&2
     exit 1
