@@ -69,58 +69,6 @@ spec fn none_is_early<P: Owned>(threads: [ThreadState], pool: Pool<P>, now: Tick
   }
 }
 
-// Each thread counts the records that are for it, and has the ends of its own queues.
-spec fn pool_agrees<P: Owned>(threads: [ThreadState], pool: Pool<P>) -> Bool {
-  (every slot: u32 { pool.records_of(slot) == (threads.get(slot)?.records else 0) })
-    and every target: Target {
-      if threads.get(target.thread_slot) is some(state) {
-        pool.is_queue_of(target, state.queue(target.level))
-      }
-    }
-}
-
-// The clock and the counters are as they were, and the trace has only been added to.
-spec fn only_delivery_changed<P: Owned>(before: Dispatcher<P>, after: Dispatcher<P>) -> Bool {
-  after.number == before.number
-    and identical(after.vacant, before.vacant)
-    and after.last_thread_id == before.last_thread_id
-    and after.last_wait_id == before.last_wait_id
-    and after.now == before.now
-    and after.threads.size == before.threads.size
-    and after.trace.continues(before.trace)
-}
-
-// The threads, their deadlines and their line are as a procedure that was queued for the target
-// leaves them.
-spec fn has_received<P: Owned>(
-  before: Dispatcher<P>,
-  after: Dispatcher<P>,
-  target: Target,
-) -> Bool {
-  slot = target.thread_slot
-  was = before.threads.get(slot) else return false
-  state = after.threads.get(slot) else return false
-  is_interrupted = target.level == :user and was.context.invites_user()
-  queued_only = ThreadState { ..was, queues: state.queues }
-  (if is_interrupted {
-    is_settling(queued_only, state, 0, :interrupted)
-  } else {
-    identical(state, queued_only)
-  })
-    and state.queue(:user).batch_size == was.queue(:user).batch_size
-    and (every other, earlier in before.threads {
-      other == slot or identical(after.threads.get(other), some(earlier))
-    })
-    and (every other in 0..before.threads.size {
-      after.ready.has(other) == (before.ready.has(other) or (other == slot and state.has_work()))
-    })
-    and after.deadlines.size() <= before.deadlines.size()
-    and every key: Int {
-      is_dropped = is_interrupted and key == slot * waits_per_thread
-      after.deadlines.get(key) == if is_dropped { none } else { before.deadlines.get(key) }
-    }
-}
-
 // What holds between the steps of `advance_to`, which began with `before`
 
 spec fn threads_catch_up<P: Owned>(before: Dispatcher<P>, after: Dispatcher<P>) -> Bool {
