@@ -58,17 +58,6 @@ spec fn only_caught_up(before: ThreadState, after: ThreadState) -> Bool {
 // The outcome of the wait that the thread's own code is in.
 spec fn own_outcome(state: ThreadState) -> Outcome? { state.context.frames[0].wait?.outcome }
 
-// A live thread's timer is queued only once its tick has come, and its delay counts from that tick.
-spec fn none_is_early<P: Owned>(threads: [ThreadState], pool: Pool<P>, now: Ticks) -> Bool {
-  every timer: Timer {
-    if pool.timer(timer) is some(state)
-        and state.due_at is some(time)
-        and threads.get(state.target.thread_slot)?.has_exited == false {
-      state.schedule.next_tick == time and time <= now
-    }
-  }
-}
-
 // What holds between the steps of `advance_to`, which began with `before`
 
 spec fn threads_catch_up<P: Owned>(before: Dispatcher<P>, after: Dispatcher<P>) -> Bool {
