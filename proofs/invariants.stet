@@ -31,16 +31,6 @@ spec fn deadlines_are_set(threads: [ThreadState], deadlines: Deadlines) -> Bool 
   }
 }
 
-// All that has changed in the thread is that the wait at that depth got its outcome.
-spec fn is_settling(before: ThreadState, after: ThreadState, depth: Int, outcome: Outcome) -> Bool {
-  identical(after, ThreadState { ..before, context: after.context })
-    and after.context.depth == before.context.depth
-    and every i, frame in before.context.frames {
-      after.context.frames[i]
-        == if i == depth { Frame { ..frame, wait: settled(frame.wait, outcome) } } else { frame }
-    }
-}
-
 // All that has changed in the thread is that procedures may have joined its queues, and that some
 // of its waits may have timed out or been interrupted.
 spec fn only_caught_up(before: ThreadState, after: ThreadState) -> Bool {
@@ -54,9 +44,6 @@ spec fn only_caught_up(before: ThreadState, after: ThreadState) -> Bool {
           and after.context.frames[i] == Frame { ..frame, wait: settled(frame.wait, :interrupted) })
     }
 }
-
-// The outcome of the wait that the thread's own code is in.
-spec fn own_outcome(state: ThreadState) -> Outcome? { state.context.frames[0].wait?.outcome }
 
 // What holds between the steps of `advance_to`, which began with `before`
 
