@@ -11,6 +11,7 @@ part dispatcher/requests
 part dispatcher/timers
 part dispatcher/protection
 part dispatcher/waits
+part dispatcher/clock
 part proofs/invariants
 
 import ./core/context { Frame, WaitState }
@@ -249,9 +250,6 @@ pub unique type Dispatcher<P: Owned> {
       and Int(@pool.last_id) >= Int(old @pool.last_id)
   }
 
-// A thread's own code can be in a wait, and so can a procedure of each privilege.
-const waits_per_thread = 4
-
 // Allocates room for that many threads and records at once, and for a trace of the latest
 // `max_events`. After that, only reading the trace allocates. Give each dispatcher a `number` that
 // no other has had, not even one that it replaces, and they'll turn away each other's handles.
@@ -278,118 +276,6 @@ pub fn Dispatcher.new(
     trace: Trace.new(max_events),
   }
 }
-
-// Waits and time
-
-// Sets the clock, queues each timer that comes due, and times out each wait whose deadline it
-// reaches. They go earliest first, and at equal times the timers do, in the order last armed.
-pub fn Dispatcher.advance_to(edit self, time: Ticks) fails Refusal {
-  claim never allocates
-
-  claim if time < old @now { fails :time_reversed } else { succeeds and @now == time }
-
-  // It queues just the armed timers whose ticks have been reached.
-  claim if succeeds {
-    every timer: Timer {
-      before = (old @pool).timer(timer)
-      is_reached = (old @pool).alarm(timer) is some(tick) and tick <= time
-      identical(@pool.timer(timer), if is_reached { queued(before, time) } else { before })
-    }
-  }
-
-  claim adds_only_timers(old @pool, @pool)
-
-  // It times out just the waits whose recorded deadlines have been reached, borrowed or not, unless
-  // a user timer interrupts them by then.
-  claim if succeeds and (old self).is_on_time() {
-    every wait: Wait {
-      before = (old self).state_of(wait)
-      is_reached = before is some(state) and state.deadline is some(deadline) and deadline <= time
-      if wait.depth == 0
-          and (any timer: Timer { (old self).interrupted_by(timer, time) == wait.slot }) {
-        @state_of(wait) == settled(before, :interrupted)
-      } else {
-        @state_of(wait) == if is_reached { settled(before, :timed_out) } else { before }
-      }
-    }
-  }
-
-  if time < @now { fail :time_reversed }
-  @now = time
-  loop {
-    decreases @deadlines.size() + @pool.alarm_count()
-    invariant every slot, was in old @threads { only_caught_up(was, @threads[slot]) }
-    invariant if (old self).is_on_time() { deadlines_are_set(@threads, @deadlines) }
-    invariant threads_catch_up(old self, self)
-    invariant timers_catch_up(old @pool, @pool, time)
-    invariant if (old self).is_on_time() { waits_catch_up(old self, self, time) }
-
-    if @pool.first_due(min(@deadlines.earliest() else time, time)) is some(timer) {
-      spec before = self
-      proof if (old self).is_on_time() { timer_is_in_time(old self, self, timer, time) }
-      @queue_timer(timer)
-      prove before.pool.timer(timer)?.target is some(target)
-        and own_outcome(@threads[target.thread_slot])
-          == outcome_after(before.threads[target.thread_slot], target.level)
-    } else {
-      key = @deadlines.pop_expired(time) else break
-      prove every timer: Timer {
-        if (old self).is_on_time() and (old self).interrupted_by(timer, time) is some(slot) {
-          key != slot * waits_per_thread
-        }
-      }
-
-      @settle(u32(key / waits_per_thread), key % waits_per_thread, :timed_out)
-    }
-  }
-
-  prove every timer: Timer {
-    if @pool.alarm(timer) is some(tick) { tick > time }
-  }
-
-  prove every timer: Timer {
-    if (old self).is_on_time() and (old self).interrupted_by(timer, time) is some(slot) {
-      own_outcome(@threads[slot]) == :interrupted
-    }
-  }
-}
-
-// When the next wait will time out or the next armed timer is due, for a host with no steady tick.
-pub fn Dispatcher.next_deadline(self) -> Ticks? {
-  // A timer that's set for then is late for no wait and no tick, and isn't in the past.
-  claim if @is_on_time() {
-    every wait: Wait {
-      if @state_of(wait) is some(state) and state.outcome is none and state.deadline is some(time) {
-        result is some(first) and first <= time
-      }
-    }
-  }
-
-  claim every timer: Timer {
-    if @pool.alarm(timer) is some(tick) { result is some(first) and first <= tick }
-  }
-
-  claim if @is_on_time() and @heeds_timers() and result is some(first) { first > @now }
-
-  // Nor is it set for nothing.
-  claim if result is some(first) {
-    (any timer: Timer { @pool.alarm(timer) == first }) or any state in @threads {
-      any frame in state.context.frames {
-        frame.wait is some(wait) and wait.outcome is none and wait.deadline == first
-      }
-    }
-  }
-
-  spec key = @deadlines.first_key()
-  prove if @deadlines.get(key) is some(first) {
-    @threads[key / waits_per_thread].context.frames[key % waits_per_thread].wait?.deadline == first
-  }
-
-  deadline = @deadlines.earliest() else return @pool.next_tick()
-  min(deadline, @pool.next_tick() else deadline)
-}
-
-fn deadline_key(slot: u32, depth: Depth) -> Size { Int(slot) * waits_per_thread + depth }
 
 // Delivery
 
@@ -726,13 +612,6 @@ pub spec fn Dispatcher.tracks(self, thread: Thread) -> Bool {
   not @has_work(thread) or @ready.has(thread.slot)
 }
 
-// Whether each deadline that's still awaited is in the future, and is set to fire.
-pub spec fn Dispatcher.is_on_time(self) -> Bool {
-  deadlines_are_set(@threads, @deadlines) and every key: Int {
-    if @deadlines.get(key) is some(time) { time > @now }
-  }
-}
-
 // Whether each interrupted wait has begun its batch, or has a user procedure to begin it with.
 pub spec fn Dispatcher.can_begin_batches(self) -> Bool {
   every state in @threads {
@@ -745,23 +624,4 @@ pub spec fn Dispatcher.can_begin_batches(self) -> Bool {
 // How many more user procedures the thread's interrupted wait will start, once it has started one.
 pub spec fn Dispatcher.batch_left(self, thread: Thread) -> Int? {
   if @has(thread) { @threads[thread.slot].batch_left() } else { none }
-}
-
-// The slot of the thread whose own wait the timer would interrupt, if the clock went to that time.
-// It has to be an armed user timer that the wait permits, and be due no later than the deadline.
-spec fn Dispatcher.interrupted_by(self, timer: Timer, time: Ticks) -> u32? {
-  tick = try @pool.alarm(timer)
-  target = (try @pool.timer(timer)).target
-  own_code = (try @threads.get(target.thread_slot)).context.frames[0]
-  wait = try own_code.wait
-  is_invited = target.level == :user and context.permits_user(own_code) and wait.outcome is none
-  if is_invited and tick <= time and tick <= (wait.deadline else time) {
-    target.thread_slot
-  } else {
-    none
-  }
-}
-
-spec fn queued<P: Owned>(timer: TimerState<P>?, now: Ticks) -> TimerState<P>? {
-  (try timer).queued(now)
 }
