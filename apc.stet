@@ -12,6 +12,7 @@ part dispatcher/timers
 part dispatcher/protection
 part dispatcher/waits
 part dispatcher/clock
+part dispatcher/ready
 part proofs/invariants
 
 import ./core/context { Frame, WaitState }
@@ -278,28 +279,6 @@ pub fn Dispatcher.new(
 }
 
 // Delivery
-
-// Returns a thread for which `poll` has something, and the host then has to poll it. Threads come
-// in the order that they became ready, and one that's polled goes to the back of the line, so a
-// busy one can't starve the others.
-pub fn Dispatcher.next_ready(edit self) -> Thread? {
-  claim never allocates
-
-  claim if result is some(thread) {
-    @has_work(thread)
-  } else {
-    every thread: Thread {
-      if (old self).tracks(thread) { not @has_work(thread) }
-    }
-  }
-
-  claim every other: Thread {
-    if (old self).tracks(other) and result != other { @tracks(other) }
-  }
-
-  slot = try @ready.pop()
-  Thread { dispatcher: @number, slot, id: @threads[slot].id }
-}
 
 // Takes the thread's next step. Before resuming a thread's code, poll until there's `:nothing`.
 pub fn Dispatcher.poll(edit self, thread: Thread) -> Step<P> fails Refusal {
@@ -576,17 +555,6 @@ fn Dispatcher.retire(edit self, slot: u32) {
   @vacant.add(slot)
 }
 
-// Every change that can make something due has to end with this.
-fn Dispatcher.mark_if_ready(edit self, slot: u32) {
-  proved require slot < @threads.size
-  claim identical(self, Dispatcher { ..old self, ready: @ready })
-  claim every other, state in @threads {
-    @ready.has(other) == ((old @ready).has(other) or (other == slot and state.has_work()))
-  }
-
-  if @threads[slot].due() is not none { @ready.add(slot) }
-}
-
 inline fn Dispatcher.log(edit self, slot: u32, kind: EventKind) {
   @log_at(slot, @threads[slot].context.depth, kind)
 }
@@ -600,16 +568,6 @@ inline fn Dispatcher.log_at(edit self, slot: u32, depth: Depth, kind: EventKind)
 
 pub spec fn Dispatcher.has_same_number(self, other: Dispatcher<P>) -> Bool {
   @number == other.number
-}
-
-// Whether polling the thread would return a step. The claims on `poll` say when that is.
-pub spec fn Dispatcher.has_work(self, thread: Thread) -> Bool {
-  @has(thread) and @threads[thread.slot].has_work()
-}
-
-// Whether the thread is in line for `next_ready` if it has work.
-pub spec fn Dispatcher.tracks(self, thread: Thread) -> Bool {
-  not @has_work(thread) or @ready.has(thread.slot)
 }
 
 // Whether each interrupted wait has begun its batch, or has a user procedure to begin it with.
