@@ -1,4 +1,4 @@
-// A request reserves a record as it begins, and ends by queuing a procedure or releasing the
+// A request reserves a record as it begins. It ends by queuing a procedure, or by releasing that
 // record.
 
 part of apc
