@@ -60,10 +60,9 @@ pub fn Dispatcher.queue(edit self, take reservation: Reservation, take procedure
   }
 
   Target { thread_slot: slot, level } = @pool.target(reservation)
-  @log(slot, :queued(reservation.id, level, @threads[slot].hold(level)))
+  id = reservation.id
   @pool.push(edit @threads[slot].queue(level), reservation, procedure, @now)
-  if level == :user { @interrupt_if_invited(slot) }
-  @mark_if_ready(slot)
+  @announce_queued(slot, level, id)
 }
 
 // Gives back the record of a request that turned out to need no procedure.
@@ -87,6 +86,13 @@ pub fn Dispatcher.release(edit self, take reservation: Reservation) {
 }
 
 pub fn Dispatcher.free_records(self) -> Int { @pool.free_count }
+
+// Has to follow each push to a queue. It traces the procedure, and alerts the thread.
+inline fn Dispatcher.announce_queued(edit self, slot: u32, level: Privilege, id: ProcedureId) {
+  @log(slot, :queued(id, level, @threads[slot].hold(level)))
+  if level == :user { @interrupt_if_invited(slot) }
+  @mark_if_ready(slot)
+}
 
 // The terms that the claims use
 

@@ -180,10 +180,8 @@ fn Dispatcher.queue_timer(edit self, timer: Timer) {
   claim if (old self).can_begin_batches() { @can_begin_batches() }
 
   Target { thread_slot: slot, level } = @pool.timer_target(timer)
-  @log(slot, :queued(timer.id, level, @threads[slot].hold(level)))
   @pool.push_timer(edit @threads[slot].queue(level), timer, @now)
-  if level == :user { @interrupt_if_invited(slot) }
-  @mark_if_ready(slot)
+  @announce_queued(slot, level, timer.id)
 }
 
 // The terms that the claims use
