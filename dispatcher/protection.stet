@@ -18,7 +18,7 @@ pub fn Dispatcher.set_level(edit self, thread: Thread, level: Level) -> Level fa
 
   slot = @live_slot(thread)
   before = @threads[slot].context.set_level(level)
-  if @threads[slot].due() is none { @ready.remove(slot) }
+  unmark_unless_ready(edit @ready, slot, @threads[slot])
   @log(slot, :level_set(level))
   @mark_if_ready(slot)
   before
@@ -35,7 +35,7 @@ pub fn Dispatcher.enter(edit self, thread: Thread, region: Region) fails Refusal
 
   slot = @live_slot(thread)
   @threads[slot].context.enter(region)
-  if @threads[slot].due() is none { @ready.remove(slot) }
+  unmark_unless_ready(edit @ready, slot, @threads[slot])
   @log(slot, :entered(region))
 }
 

@@ -35,6 +35,12 @@ fn Dispatcher.mark_if_ready(edit self, slot: u32) {
   if @threads[slot].due() is not none { @ready.add(slot) }
 }
 
+// Every change that can leave nothing due has to be followed at once by this. It can't be a method,
+// since the dispatcher's claims don't hold while such a thread is in line.
+inline fn unmark_unless_ready(edit ready: SlotQueue, slot: u32, state: ThreadState) {
+  if state.due() is none { ready.remove(slot) }
+}
+
 // The terms that the claims use
 
 // Whether polling the thread would return a step. The claims on `poll` say when that is.

@@ -159,7 +159,7 @@ pub fn Dispatcher.cancel(edit self, timer: Timer) -> P? {
   @log(slot, :canceled(timer.id))
   procedure = @pool.cancel(edit @threads[slot].queue(level), timer)
   @threads[slot].records -= 1
-  if @threads[slot].due() is none { @ready.remove(slot) }
+  unmark_unless_ready(edit @ready, slot, @threads[slot])
   procedure
 }
 
