@@ -56,11 +56,12 @@ pub fn Dispatcher.advance_to(edit self, time: Ticks) fails Refusal {
       key = @deadlines.pop_expired(time) else break
       prove every timer: Timer {
         if (old self).is_on_time() and (old self).interrupted_by(timer, time) is some(slot) {
-          key != slot * waits_per_thread
+          key != deadline_key_for_proofs(slot, 0)
         }
       }
 
-      @settle(u32(key / waits_per_thread), key % waits_per_thread, :timed_out)
+      (thread_slot, depth) = split_deadline_key(key)
+      @settle(thread_slot, depth, :timed_out)
     }
   }
 
@@ -103,7 +104,8 @@ pub fn Dispatcher.next_deadline(self) -> Ticks? {
 
   spec key = @deadlines.first_key()
   prove if @deadlines.get(key) is some(first) {
-    @threads[key / waits_per_thread].context.frames[key % waits_per_thread].wait?.deadline == first
+    (slot, depth) = split_deadline_key_for_proofs(key)
+    @threads[slot].context.frames[depth].wait?.deadline == first
   }
 
   deadline = @deadlines.earliest() else return @pool.next_tick()
@@ -113,9 +115,21 @@ pub fn Dispatcher.next_deadline(self) -> Ticks? {
 // A thread's own code can be in a wait, and so can a procedure of each privilege.
 const waits_per_thread = 4
 
+// Names the wait at that depth of that thread, among the deadlines.
 fn deadline_key(slot: u32, depth: Depth) -> Size { Int(slot) * waits_per_thread + depth }
 
+inline fn split_deadline_key(key: Size) -> (u32, Depth) {
+  (u32(key / waits_per_thread), key % waits_per_thread)
+}
+
 // The terms that the claims use
+
+// These two stay apart from the code's own, so that a slip in one can't change both.
+spec fn deadline_key_for_proofs(slot: Int, depth: Int) -> Int { slot * waits_per_thread + depth }
+
+spec fn split_deadline_key_for_proofs(key: Int) -> (Int, Int) {
+  (key / waits_per_thread, key % waits_per_thread)
+}
 
 // Whether each deadline that's still awaited is in the future, and is set to fire.
 pub spec fn Dispatcher.is_on_time(self) -> Bool {
@@ -128,7 +142,7 @@ pub spec fn Dispatcher.is_on_time(self) -> Bool {
 spec fn deadlines_agree(threads: [ThreadState], deadlines: Deadlines) -> Bool {
   every slot, state in threads {
     every depth, frame in state.context.frames {
-      if deadlines.get(slot * waits_per_thread + depth) is some(time) {
+      if deadlines.get(deadline_key_for_proofs(slot, depth)) is some(time) {
         frame.wait is some(wait) and wait.outcome is none and wait.deadline == time
       }
     }
@@ -140,7 +154,7 @@ spec fn deadlines_are_set(threads: [ThreadState], deadlines: Deadlines) -> Bool 
   every slot, state in threads {
     every depth, frame in state.context.frames {
       if frame.wait is some(wait) and wait.outcome is none and wait.deadline is some(time) {
-        deadlines.get(slot * waits_per_thread + depth) == time
+        deadlines.get(deadline_key_for_proofs(slot, depth)) == time
       }
     }
   }
@@ -250,7 +264,7 @@ proof fn timer_is_in_time<P: Owned>(
   prove if own_code.wait is some(wait)
       and wait.outcome is none
       and wait.deadline is some(deadline) {
-    after.deadlines.get(slot * waits_per_thread) == deadline
+    after.deadlines.get(deadline_key_for_proofs(slot, 0)) == deadline
   }
 }
 

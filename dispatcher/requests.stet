@@ -167,7 +167,7 @@ spec fn has_received<P: Owned>(
     })
     and after.deadlines.size() <= before.deadlines.size()
     and every key: Int {
-      is_dropped = is_interrupted and key == slot * waits_per_thread
+      is_dropped = is_interrupted and key == deadline_key_for_proofs(slot, 0)
       after.deadlines.get(key) == if is_dropped { none } else { before.deadlines.get(key) }
     }
 }

@@ -128,7 +128,7 @@ fn Dispatcher.settle(edit self, slot: u32, depth: Depth, outcome: Outcome) {
   claim is_settling((old @threads)[slot], @threads[slot], depth, outcome)
   claim every key: Int {
     @deadlines.get(key)
-      == if key == slot * waits_per_thread + depth { none } else { (old @deadlines).get(key) }
+      == if key == deadline_key_for_proofs(slot, depth) { none } else { (old @deadlines).get(key) }
   }
 
   @threads[slot].context.settle(depth, outcome)
