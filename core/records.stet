@@ -97,9 +97,9 @@ pub type Pool<P: Owned> {
   // Each thread's timers, in the order last armed.
   by_thread: SlotLists,
 
-  // What the links stand for: the slots in the free list, and a line for every possible target.
+  // What the links stand for: the slots in the free list, and every possible target's queue.
   free_slots: ProofOnly<List<Int>>,
-  lines: ProofOnly<List<Line<P>>>,
+  queues: ProofOnly<List<Contents<P>>>,
 }
   claim @records.size <= u32.max_value() and Int(@last_id) >= 0
   claim every pub method { @dispatcher == old @dispatcher }
@@ -119,8 +119,10 @@ pub type Pool<P: Owned> {
     and @free_count == @records.count(record => record.id == no_id)
 
   // Each target's records are linked in order, and hold what was queued.
-  claim @lines.size == line_count
-  claim every target: Target { is_line(@records, @dispatcher, target, @line(target)) }
+  claim @queues.size == target_count
+  claim every target: Target {
+    has_contents(@records, @dispatcher, target, @contents(target))
+  }
 
   // Each timer is in its thread's list, and in the heap or its queue as its stage says.
   claim @schedules.size == @records.size
@@ -142,7 +144,7 @@ pub type Pool<P: Owned> {
   }
 
   claim every slot, record in @records {
-    if record.stage == :queued { @line(record.target).slots.has(slot) }
+    if record.stage == :queued { @contents(record.target).slots.has(slot) }
   }
 
 pub fn Pool.new(capacity: u32, thread_count: u32, dispatcher: Int) -> Pool<P> {
@@ -163,7 +165,7 @@ pub fn Pool.new(capacity: u32, thread_count: u32, dispatcher: Int) -> Pool<P> {
     alarms: Deadlines.new(capacity),
     by_thread: SlotLists.new(thread_count, capacity),
     free_slots: proof_only(range_list(0, capacity)),
-    lines: proof_only(range_list(0, line_count).map(_ => Line<P> {})),
+    queues: proof_only(range_list(0, target_count).map(_ => Contents<P> {})),
   }
 }
 
@@ -264,15 +266,15 @@ fn Pool.link(edit self, edit queue: Queue, slot: u32, take procedure: P, due_at:
 
   spec target = @records[slot].target
   spec timer = @timer_at(slot)
-  spec line = Line<P> {
-    slots: @line(target).slots + [Int(slot)],
+  spec contents = Contents<P> {
+    slots: @contents(target).slots + [Int(slot)],
     queued: @queued(target) + [Queued<P> { id: @records[slot].id, due_at, procedure, timer }],
   }
 
-  // The size can't overflow, since no record is in the line twice.
-  proof pigeonhole_in_range(line.slots, each => each, 0, @records.size)
+  // The size can't overflow, since no record is in the queue twice.
+  proof pigeonhole_in_range(contents.slots, each => each, 0, @records.size)
 
-  @lines = proof_only(@lines.with_item_at(line_index(target), line))
+  @queues = proof_only(@queues.with_item_at(target_index(target), contents))
   edit record = @records[slot]
   record.procedure = procedure
   record.due_at = due_at
@@ -346,17 +348,17 @@ pub inline fn Pool.pop(
 // Takes a record's procedure out of the queue, from wherever it is.
 inline fn Pool.unlink(edit self, edit queue: Queue, slot: u32) -> P {
   proved require @records.get(slot) is some(record)
-    and @line(record.target).slots.has(slot)
+    and @contents(record.target).slots.has(slot)
     and @is_queue_of(record.target, queue)
 
   spec target = @records[slot].target
-  spec at = @line(target).slots.find(slot) else 0
-  spec rest = Line<P> {
-    slots: @line(target).slots.without(at),
+  spec at = @contents(target).slots.find(slot) else 0
+  spec rest = Contents<P> {
+    slots: @contents(target).slots.without(at),
     queued: @queued(target).without(at),
   }
 
-  @lines = proof_only(@lines.with_item_at(line_index(target), rest))
+  @queues = proof_only(@queues.with_item_at(target_index(target), rest))
   queue.batch_size =
     proof_only(if at < queue.batch_size { queue.batch_size - 1 } else { queue.batch_size })
 
@@ -376,7 +378,7 @@ inline fn Pool.unlink(edit self, edit queue: Queue, slot: u32) -> P {
   if record.stage is not none { record.stage = :idle }
   procedure = record.procedure.take() else never
   prove every i, other in rest.slots {
-    other != slot and other == (old self).line(target).slots[i + Int(i >= at)]
+    other != slot and other == (old self).contents(target).slots[i + Int(i >= at)]
   }
 
   prove is_chain(@records, rest.slots)
@@ -394,7 +396,7 @@ inline fn Pool.unlink(edit self, edit queue: Queue, slot: u32) -> P {
     })
   }
 
-  prove is_line(@records, @dispatcher, target, rest)
+  prove has_contents(@records, @dispatcher, target, rest)
   procedure
 }
 
@@ -415,11 +417,11 @@ fn Pool.free(edit self, slot: u32) {
 // The terms that the claims use
 
 // The records in one target's queue, and what they hold, oldest first.
-spec data Line<P: Owned> { slots: List<Int> = [], queued: List<Queued<P>> = [] }
+spec data Contents<P: Owned> { slots: List<Int> = [], queued: List<Queued<P>> = [] }
 
-const line_count = 4 << 32
+const target_count = 4 << 32
 
-spec fn line_index(target: Target) -> Int { 4 * target.thread_slot + Int(target.level) }
+spec fn target_index(target: Target) -> Int { 4 * target.thread_slot + Int(target.level) }
 
 // Each of the records links to the next, and the last links to nothing.
 spec fn is_chain<P: Owned>(records: [Record<P>], slots: [Int]) -> Bool {
@@ -435,23 +437,23 @@ spec fn is_queued<P: Owned>(record: Record<P>) -> Bool {
   record.procedure is not none and record.stage != :armed
 }
 
-spec fn is_line<P: Owned>(
+spec fn has_contents<P: Owned>(
   records: [Record<P>],
   dispatcher: Int,
   target: Target,
-  line: Line<P>,
+  contents: Contents<P>,
 ) -> Bool {
-  is_chain(records, line.slots)
-    and line.slots.size == line.queued.size
-    and every i, slot in line.slots {
+  is_chain(records, contents.slots)
+    and contents.slots.size == contents.queued.size
+    and every i, slot in contents.slots {
       record = records[slot]
       record.id != no_id
         and record.target == target
-        and record.id == line.queued[i].id
-        and record.due_at == line.queued[i].due_at
-        and identical(record.procedure, some(line.queued[i].procedure))
-        and (i == 0 or record.previous == line.slots[i - 1])
-        and if line.queued[i].timer is some(timer) {
+        and record.id == contents.queued[i].id
+        and record.due_at == contents.queued[i].due_at
+        and identical(record.procedure, some(contents.queued[i].procedure))
+        and (i == 0 or record.previous == contents.slots[i - 1])
+        and if contents.queued[i].timer is some(timer) {
           record.stage == :queued
             and timer.dispatcher == dispatcher
             and timer.slot == slot
@@ -462,10 +464,10 @@ spec fn is_line<P: Owned>(
     }
 }
 
-spec fn Pool.line(self, target: Target) -> Line<P> { @lines[line_index(target)] }
+spec fn Pool.contents(self, target: Target) -> Contents<P> { @queues[target_index(target)] }
 
 // The procedures that are queued for the target, oldest first.
-pub spec fn Pool.queued(self, target: Target) -> [Queued<P>] { @line(target).queued }
+pub spec fn Pool.queued(self, target: Target) -> [Queued<P>] { @contents(target).queued }
 
 // What the reservation's record is set aside for, unless this pool has no such record.
 pub spec fn Pool.reserved_for(self, reservation: Reservation) -> Target? {
@@ -482,13 +484,13 @@ pub spec fn Pool.records_of(self, thread_slot: Int) -> Int {
 
 // Whether the queue has the size and the two ends of the target's procedures, and its batch's end.
 pub spec fn Pool.is_queue_of(self, target: Target, queue: Queue) -> Bool {
-  line = @line(target).slots
-  queue.size == line.size
-    and queue.batch_last == line.get(queue.batch_size - 1)
-    and if line.size == 0 {
+  slots = @contents(target).slots
+  queue.size == slots.size
+    and queue.batch_last == slots.get(queue.batch_size - 1)
+    and if slots.size == 0 {
       queue.first is none
     } else {
-      queue.first == line[0] and queue.last == line[line.size - 1]
+      queue.first == slots[0] and queue.last == slots[slots.size - 1]
     }
 }
 
@@ -516,7 +518,7 @@ pub spec fn frees_record<P: Owned>(before: Pool<P>, after: Pool<P>, thread_slot:
 // Every queue is as it was, apart from the one that's `changed`.
 pub spec fn keeps_queues<P: Owned>(before: Pool<P>, after: Pool<P>, changed: Target?) -> Bool {
   every target: Target {
-    if target != changed { identical(after.line(target), before.line(target)) }
+    if target != changed { identical(after.contents(target), before.contents(target)) }
   }
 }
 

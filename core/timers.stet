@@ -306,7 +306,7 @@ pub spec fn Pool.turns(self) -> Int { @by_thread.turns() }
 // Where a queued timer is in its queue.
 pub spec fn Pool.position(self, timer: Timer) -> Int {
   record = @records.get(timer.slot) else return 0
-  @line(record.target).slots.find(timer.slot) else 0
+  @contents(record.target).slots.find(timer.slot) else 0
 }
 
 // Whether `after` is the first of the thread's timers that were armed later than `before`.
