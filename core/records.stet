@@ -150,7 +150,7 @@ pub type Pool<P: Owned> {
 pub fn Pool.new(capacity: u32, thread_count: u32, dispatcher: Int) -> Pool<P> {
   claim result.free_count == capacity and result.dispatcher == dispatcher
   claim every target: Target {
-    result.queued(target).size == 0 and result.is_queue_of(target, Queue.new())
+    result.pending(target).size == 0 and result.is_queue_of(target, Queue.new())
   }
 
   claim every slot: u32 { result.records_of(slot) == 0 }
@@ -247,8 +247,8 @@ pub fn Pool.push(
   claim (old self).reserved_for(reservation) is some(target)
     and @is_queue_of(target, queue)
     and identical(
-      @queued(target),
-      (old self).queued(target) + [Queued<P> { id: reservation.id, due_at: now, procedure }],
+      @pending(target),
+      (old self).pending(target) + [Queued<P> { id: reservation.id, due_at: now, procedure }],
     )
     and keeps_queues(old self, self, target)
   claim @reserved_for(reservation) is none
@@ -268,7 +268,7 @@ fn Pool.link(edit self, edit queue: Queue, slot: u32, take procedure: P, due_at:
   spec timer = @timer_at(slot)
   spec contents = Contents<P> {
     slots: @contents(target).slots + [Int(slot)],
-    queued: @queued(target) + [Queued<P> { id: @records[slot].id, due_at, procedure, timer }],
+    pending: @pending(target) + [Queued<P> { id: @records[slot].id, due_at, procedure, timer }],
   }
 
   // The size can't overflow, since no record is in the queue twice.
@@ -297,14 +297,14 @@ pub inline fn Pool.pop(
   spec target = (old self).first_target(old queue)
 
   proved require @is_queue_of(target, queue) and not queue.is_empty()
-  proved require every waiting in @queued(target) { waiting.due_at <= now }
+  proved require every waiting in @pending(target) { waiting.due_at <= now }
   claim @is_queue_of(target, queue) and result.level == target.level
-  claim (old self).queued(target).first() is some(oldest)
+  claim (old self).pending(target).first() is some(oldest)
     and result.id == oldest.id
     and result.delay == now - oldest.due_at
     and identical(result.procedure, oldest.procedure)
     and result.timer == oldest.timer
-    and identical(@queued(target), (old self).queued(target)[1..])
+    and identical(@pending(target), (old self).pending(target)[1..])
   claim keeps_queues(old self, self, target)
   claim queue.batch_size == max(old queue.batch_size - 1, 0) and queue.size == old queue.size - 1
   claim if result.timer is some(timer) and @timer(timer) is not none {
@@ -355,7 +355,7 @@ inline fn Pool.unlink(edit self, edit queue: Queue, slot: u32) -> P {
   spec at = @contents(target).slots.find(slot) else 0
   spec rest = Contents<P> {
     slots: @contents(target).slots.without(at),
-    queued: @queued(target).without(at),
+    pending: @pending(target).without(at),
   }
 
   @queues = proof_only(@queues.with_item_at(target_index(target), rest))
@@ -383,8 +383,8 @@ inline fn Pool.unlink(edit self, edit queue: Queue, slot: u32) -> P {
 
   prove is_chain(@records, rest.slots)
   prove every i in 1..rest.slots.size { @records[rest.slots[i]].previous == rest.slots[i - 1] }
-  prove every i, waiting in rest.queued {
-    identical(waiting, (old self).queued(target)[i + Int(i >= at)])
+  prove every i, waiting in rest.pending {
+    identical(waiting, (old self).pending(target)[i + Int(i >= at)])
   }
 
   prove every other in rest.slots {
@@ -417,7 +417,7 @@ fn Pool.free(edit self, slot: u32) {
 // The terms that the claims use
 
 // The records in one target's queue, and what they hold, oldest first.
-spec data Contents<P: Owned> { slots: List<Int> = [], queued: List<Queued<P>> = [] }
+spec data Contents<P: Owned> { slots: List<Int> = [], pending: List<Queued<P>> = [] }
 
 const target_count = 4 << 32
 
@@ -444,16 +444,16 @@ spec fn has_contents<P: Owned>(
   contents: Contents<P>,
 ) -> Bool {
   is_chain(records, contents.slots)
-    and contents.slots.size == contents.queued.size
+    and contents.slots.size == contents.pending.size
     and every i, slot in contents.slots {
       record = records[slot]
       record.id != no_id
         and record.target == target
-        and record.id == contents.queued[i].id
-        and record.due_at == contents.queued[i].due_at
-        and identical(record.procedure, some(contents.queued[i].procedure))
+        and record.id == contents.pending[i].id
+        and record.due_at == contents.pending[i].due_at
+        and identical(record.procedure, some(contents.pending[i].procedure))
         and (i == 0 or record.previous == contents.slots[i - 1])
-        and if contents.queued[i].timer is some(timer) {
+        and if contents.pending[i].timer is some(timer) {
           record.stage == :queued
             and timer.dispatcher == dispatcher
             and timer.slot == slot
@@ -467,7 +467,7 @@ spec fn has_contents<P: Owned>(
 spec fn Pool.contents(self, target: Target) -> Contents<P> { @queues[target_index(target)] }
 
 // The procedures that are queued for the target, oldest first.
-pub spec fn Pool.queued(self, target: Target) -> [Queued<P>] { @contents(target).queued }
+pub spec fn Pool.pending(self, target: Target) -> [Queued<P>] { @contents(target).pending }
 
 // What the reservation's record is set aside for, unless this pool has no such record.
 pub spec fn Pool.reserved_for(self, reservation: Reservation) -> Target? {

@@ -121,9 +121,9 @@ pub fn Pool.cancel(edit self, edit queue: Queue, timer: Timer) -> P? {
     and keeps_queues(old self, self, was.target)
     and if was.stage == :queued {
       at = (old self).position(timer)
-      before = (old self).queued(was.target)
+      before = (old self).pending(was.target)
       before.get(at)?.timer == timer
-        and identical(@queued(was.target), before.without(at))
+        and identical(@pending(was.target), before.without(at))
         and queue.batch_size == old queue.batch_size - Int(at < old queue.batch_size)
         and queue.size == old queue.size - 1
     } else {
@@ -256,7 +256,7 @@ pub spec data TimerState<P: Owned> {
 }
 
 // What an armed timer becomes if it's queued now.
-pub spec fn TimerState.queued(self, now: Ticks) -> TimerState<P> {
+pub spec fn TimerState.after_queuing(self, now: Ticks) -> TimerState<P> {
   TimerState<P> { ..self, stage: :queued, due_at: @due_if_queued(now) }
 }
 
@@ -371,8 +371,8 @@ pub spec fn has_queued<P: Owned>(
   now: Ticks,
 ) -> Bool {
   was = before.timer(timer) else return false
-  identical(after.timer(timer), some(was.queued(now)))
-    and identical(after.queued(was.target), before.queued(was.target) + was.entry(timer, now))
+  identical(after.timer(timer), some(was.after_queuing(now)))
+    and identical(after.pending(was.target), before.pending(was.target) + was.entry(timer, now))
     and after.alarm_count() == before.alarm_count() - Int(was.schedule.next_tick is not none)
     and after.turns() == before.turns()
     and keeps_queues(before, after, was.target)

@@ -14,7 +14,7 @@ pub fn Dispatcher.advance_to(edit self, time: Ticks) fails Refusal {
     every timer: Timer {
       before = (old @pool).timer(timer)
       is_reached = (old @pool).alarm(timer) is some(tick) and tick <= time
-      identical(@pool.timer(timer), if is_reached { queued(before, time) } else { before })
+      identical(@pool.timer(timer), if is_reached { after_tick(before, time) } else { before })
     }
   }
 
@@ -175,8 +175,9 @@ spec fn Dispatcher.interrupted_by(self, timer: Timer, time: Ticks) -> u32? {
   }
 }
 
-spec fn queued<P: Owned>(timer: TimerState<P>?, now: Ticks) -> TimerState<P>? {
-  (try timer).queued(now)
+// What becomes of an armed timer when the clock reaches its tick.
+spec fn after_tick<P: Owned>(timer: TimerState<P>?, now: Ticks) -> TimerState<P>? {
+  (try timer).after_queuing(now)
 }
 
 // What holds between the steps of `advance_to`, which began with `before`
@@ -214,7 +215,7 @@ spec fn timers_catch_up<P: Owned>(before: Pool<P>, after: Pool<P>, time: Ticks) 
     and every timer: Timer {
       is_reached = before.alarm(timer) is some(tick) and tick <= time
       identical(after.timer(timer), before.timer(timer))
-        or (is_reached and identical(after.timer(timer), queued(before.timer(timer), time)))
+        or (is_reached and identical(after.timer(timer), after_tick(before.timer(timer), time)))
     }
 }
 

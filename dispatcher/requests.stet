@@ -35,7 +35,7 @@ pub fn Dispatcher.queue(edit self, take reservation: Reservation, take procedure
 
   // It uses up that reservation, and no other.
   claim (old self).honors(reservation) and not @honors(reservation)
-  claim keeps_reservations(old self, self, reservation.id)
+  claim still_honors_reservations(old self, self, reservation.id)
 
   // The procedure joins the end of the queue that it was reserved for, and no other queue changes.
   claim every thread: Thread {
@@ -75,7 +75,7 @@ pub fn Dispatcher.release(edit self, take reservation: Reservation) {
   claim terminates
 
   claim (old self).honors(reservation) and not @honors(reservation)
-  claim keeps_reservations(old self, self, reservation.id)
+  claim still_honors_reservations(old self, self, reservation.id)
   claim @free_records() == (old self).free_records() + 1
 
   slot = @pool.target(reservation).thread_slot
@@ -98,7 +98,7 @@ inline fn Dispatcher.announce_queued(edit self, slot: u32, level: Privilege, id:
 
 // The thread's procedures of that level that are queued and haven't been handed out, oldest first.
 pub spec fn Dispatcher.pending(self, thread: Thread, level: Privilege) -> [Queued<P>] {
-  if @has(thread) { @pool.queued(Target { thread_slot: thread.slot, level }) } else { [] }
+  if @has(thread) { @pool.pending(Target { thread_slot: thread.slot, level }) } else { [] }
 }
 
 // Whether this dispatcher has set a record aside under that reservation, for any thread and level.
@@ -115,7 +115,8 @@ pub spec fn Dispatcher.is_reserved_for(
   @has(thread) and @pool.reserved_for(reservation) == Target { thread_slot: thread.slot, level }
 }
 
-spec fn keeps_reservations<P: Owned>(
+// Each reservation is good for the same thread and level as before, apart from one that's `used`.
+spec fn still_honors_reservations<P: Owned>(
   before: Dispatcher<P>,
   after: Dispatcher<P>,
   used: ProcedureId?,

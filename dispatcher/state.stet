@@ -31,7 +31,7 @@ pub unique type Dispatcher<P: Owned> {
   claim @pool.thread_count() == @threads.size and none_is_early(@threads, @pool, @now)
   claim deadlines_agree(@threads, @deadlines)
   claim every target: Target {
-    every waiting in @pool.queued(target) { waiting.due_at <= @now }
+    every waiting in @pool.pending(target) { waiting.due_at <= @now }
   }
 
   claim every pub method {
@@ -58,7 +58,7 @@ pub unique type Dispatcher<P: Owned> {
 
   // A reservation stays good, for the same thread and level, until it's used.
   claim every pub method except [queue, release, set_timer] {
-    keeps_reservations(old self, self, none)
+    still_honors_reservations(old self, self, none)
   }
 
   // The other calls leave every timer as it is, with its record, its schedule and its procedure.

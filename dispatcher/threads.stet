@@ -173,7 +173,7 @@ spec fn after_exit<P: Owned>(timer: TimerState<P>?, slot: u32, now: Ticks) -> Ti
   state = try timer
   if state.target.thread_slot != slot { return state }
   match state.stage {
-    :armed => state.queued(now)
+    :armed => state.after_queuing(now)
     :queued => state
     :idle => none
   }

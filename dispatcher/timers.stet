@@ -25,7 +25,7 @@ pub fn Dispatcher.set_timer(
 
   // It uses up that reservation, and no other.
   claim (old self).honors(reservation) and not @honors(reservation)
-  claim keeps_reservations(old self, self, reservation.id)
+  claim still_honors_reservations(old self, self, reservation.id)
 
   // It makes a new timer as it was asked for, for the thread and level that were reserved.
   claim result.id == reservation.id and not (old self).has_timer(result)
@@ -264,11 +264,11 @@ spec fn has_armed<P: Owned>(
     and (every target: Target {
       if is_queued and target == state.target {
         identical(
-          after.pool.queued(target),
-          before.pool.queued(target) + state.entry(timer, after.now),
+          after.pool.pending(target),
+          before.pool.pending(target) + state.entry(timer, after.now),
         )
       } else {
-        identical(after.pool.queued(target), before.pool.queued(target))
+        identical(after.pool.pending(target), before.pool.pending(target))
       }
     })
     and every wait: Wait {
@@ -281,8 +281,8 @@ spec fn has_armed<P: Owned>(
 // Each queue has all that it had, followed only by the procedures of its timers that were armed.
 spec fn adds_only_timers<P: Owned>(before: Pool<P>, after: Pool<P>) -> Bool {
   every target: Target {
-    earlier = before.queued(target)
-    after.queued(target).size >= earlier.size and every i, waiting in after.queued(target) {
+    earlier = before.pending(target)
+    after.pending(target).size >= earlier.size and every i, waiting in after.pending(target) {
       if i < earlier.size {
         identical(waiting, earlier[i])
       } else {
