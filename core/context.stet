@@ -179,7 +179,7 @@ pub fn Context.unsettled_wait(self, depth: Depth) -> read WaitState? {
 }
 
 // The wait that the innermost code is asleep in.
-pub fn Context.sleep(self) -> read WaitState? { @unsettled_wait(@depth) }
+pub fn Context.innermost_unsettled_wait(self) -> read WaitState? { @unsettled_wait(@depth) }
 
 // Whether a user procedure would interrupt the wait of the thread's own code. It does so even while
 // the thread is borrowed, and then starts once the thread is given back.

@@ -265,7 +265,7 @@ fn Pool.link(edit self, edit queue: Queue, slot: u32, take procedure: P, due_at:
     and @is_queue_of(record.target, queue)
 
   spec target = @records[slot].target
-  spec timer = @timer_at(slot)
+  spec timer = @timer_in_for_proofs(slot)
   spec contents = Contents<P> {
     slots: @contents(target).slots + [Int(slot)],
     pending: @pending(target) + [Queued<P> { id: @records[slot].id, due_at, procedure, timer }],

@@ -9,7 +9,8 @@ pub data ThreadState {
   context: Context = Context.new(),
   queues: [Queue; 3] = [Queue.new(); 3],
 
-  // Counts those that are reserved as well as those that are queued.
+  // Counts each record that's in use for the thread: reserved, queued, or held by a timer that's
+  // armed or idle.
   records: u32 = 0,
   has_exited: Bool = false,
 

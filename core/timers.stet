@@ -184,7 +184,7 @@ pub fn Pool.next_tick(self) -> Ticks? {
   }
 
   prove if @alarms.earliest() is some(first) {
-    @timer_at(u32(@alarms.first_key())) is some(timer) and @alarm(timer) == first
+    @timer_in_for_proofs(u32(@alarms.first_key())) is some(timer) and @alarm(timer) == first
   }
 
   @alarms.earliest()
@@ -233,6 +233,7 @@ pub fn Pool.timer_target(self, timer: Timer) -> Target {
   @records[timer.slot].target
 }
 
+// This is only for code. A proof has to call `timer_in_for_proofs`, which says why.
 fn Pool.timer_in(self, slot: u32) -> Timer {
   proved require @records.get(slot)?.stage is not none
 
@@ -285,7 +286,7 @@ pub spec fn Pool.timer(self, timer: Timer) -> TimerState<P>? {
 
 // The timer that has the record in that slot, if any. A proof mustn't call `timer_in` for this: an
 // importer that doesn't build that function can't confirm its `proved require`, or be released.
-spec fn Pool.timer_at(self, slot: u32) -> Timer? {
+spec fn Pool.timer_in_for_proofs(self, slot: u32) -> Timer? {
   record = try @records.get(slot)
   if record.stage is none { none } else { Timer { dispatcher: @dispatcher, slot, id: record.id } }
 }

@@ -1,4 +1,5 @@
-// A tiny kernel with one thread, a disk and a timer. It prints its trace when the thread is gone.
+// A tiny kernel with one thread and two fake devices, a disk and a timer chip. It prints its trace
+// when the thread is gone.
 
 import apc { Dispatcher, Outcome, Reservation, Thread, Ticks }
 
@@ -16,13 +17,13 @@ fn main() {
 
   // The timer notice borrows the sleeping thread, and the read interrupts the notice. The read's
   // callback has to wait for the second sleep.
-  machine.set_timer(done_at: 10)
+  machine.fake_timer_device(done_at: 10)
   machine.start_read(block: 7, done_at: 12)
   machine.say("the first sleep ended: {machine.sleep(until: 30, is_interruptible: false)}")
   machine.say("the second sleep ended: {machine.sleep(until: 99, is_interruptible: true)}")
 
   // A critical region delays a notice.
-  machine.set_timer(done_at: 35)
+  machine.fake_timer_device(done_at: 35)
   machine.kernel.enter(machine.thread, :critical)
   machine.work(10)
   machine.kernel.leave(machine.thread, :critical)
@@ -53,7 +54,9 @@ fn Machine.start_read(edit self, block: Int, done_at: Ticks) {
   @in_flight.push(Request { done_at, reservation, procedure: :copy_block(block, callback) })
 }
 
-fn Machine.set_timer(edit self, done_at: Ticks) {
+// Plays a timer chip, which holds its request and interrupts as the disk does. For a timer of your
+// own, call `Dispatcher.set_timer` instead, as README.md shows.
+fn Machine.fake_timer_device(edit self, done_at: Ticks) {
   reservation = @kernel.reserve(@thread, :service)
   @in_flight.push(Request { done_at, reservation, procedure: :timer_notice })
 }

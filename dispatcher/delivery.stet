@@ -202,7 +202,10 @@ pub fn Dispatcher.finish(edit self, thread: Thread, id: ProcedureId) fails Refus
   slot = @live_slot(thread)
   @threads[slot].context.finish(id)
   @log(slot, :finished(id))
-  if @threads[slot].context.sleep() is some(wait) { @log(slot, :wait_resumed(wait.deadline)) }
+  if @threads[slot].context.innermost_unsettled_wait() is some(wait) {
+    @log(slot, :wait_resumed(wait.deadline))
+  }
+
   @mark_if_ready(slot)
 }
 
@@ -225,7 +228,7 @@ inline fn Dispatcher.start(edit self, slot: u32, level: Privilege) -> Delivery<P
     }
   }
 
-  if @threads[slot].context.sleep() is not none { @log(slot, :borrowed) }
+  if @threads[slot].context.innermost_unsettled_wait() is not none { @log(slot, :borrowed) }
   if delivery.timer is none {
     @log(slot, :started(delivery.id, level, delivery.delay))
   } else {
