@@ -6,6 +6,8 @@ import ./ticks { Ticks }
 // `order` breaks ties, so that equal deadlines expire in the order that they were added.
 type Entry { deadline: Ticks = 0, order: Int = 0, key: Size = 0 }
 
+// Unlike `or` and `and`, `|` and `&` don't branch. Which of two children comes first is close to
+// random, so the processor would often mispredict a branch in `sink`.
 fn Entry.is_before(self, other: Entry) -> Bool {
   (@deadline < other.deadline) | ((@deadline == other.deadline) & (@order < other.order))
 }

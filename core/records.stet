@@ -5,7 +5,7 @@ part timers
 
 import ./context { ProcedureId }
 import ./deadlines { Deadlines }
-import ./levels { Privilege }
+import ./levels { Level, Privilege }
 import ./schedule { Schedule, is_report }
 import ./slot_lists { SlotLists }
 import ./ticks { Ticks }
@@ -258,6 +258,8 @@ pub fn Pool.push(
   @link(edit queue, reservation.slot, procedure, now)
 }
 
+// Puts the procedure in its record, at the end of the queue. The record is either a plain
+// request's, which has no stage, or a timer's that `disarm` has just left idle.
 fn Pool.link(edit self, edit queue: Queue, slot: u32, take procedure: P, due_at: Ticks) {
   proved require @records.get(slot) is some(record)
     and record.id != no_id
@@ -345,7 +347,8 @@ pub inline fn Pool.pop(
   delivery
 }
 
-// Takes a record's procedure out of the queue, from wherever it is.
+// Takes a record's procedure out of the queue, from wherever it is. That leaves even a one-shot
+// timer idle, so the caller has to end it.
 inline fn Pool.unlink(edit self, edit queue: Queue, slot: u32) -> P {
   proved require @records.get(slot) is some(record)
     and @contents(record.target).slots.has(slot)
@@ -419,9 +422,11 @@ fn Pool.free(edit self, slot: u32) {
 // The records in one target's queue, and what they hold, oldest first.
 spec data Contents<P: Owned> { slots: List<Int> = [], pending: List<Queued<P>> = [] }
 
-const target_count = 4 << 32
+// A target is a level of any thread slot, which can be any u32.
+const level_count = Level.all.size
+const target_count = level_count * (Int(u32.max_value()) + 1)
 
-spec fn target_index(target: Target) -> Int { 4 * target.thread_slot + Int(target.level) }
+spec fn target_index(target: Target) -> Int { level_count * target.thread_slot + Int(target.level) }
 
 // Each of the records links to the next, and the last links to nothing.
 spec fn is_chain<P: Owned>(records: [Record<P>], slots: [Int]) -> Bool {

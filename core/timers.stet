@@ -9,6 +9,9 @@ pub type Timer { dispatcher: Int, slot: u32, pub readonly id: ProcedureId }
 
 Timer is Equal
 
+// Between a dispatcher's calls, only a repeating timer is idle, as it waits to be rearmed. Within a
+// call, any timer is idle while its record has no procedure. The pool's claims have to hold between
+// its helpers too, and no other stage fits a record that's in neither the heap nor a queue.
 pub type Stage =
   | armed   // It has a procedure, which is waiting for a tick.
   | queued  // Its procedure is in a queue.
@@ -38,6 +41,8 @@ pub fn Pool.set_timer(
 
   slot = reservation.slot
   @schedules[slot] = schedule
+
+  // Even a one-shot timer begins idle, so that `arm` can treat it as it does one that's rearmed.
   @records[slot].stage = :idle
   @by_thread.add(@records[slot].target.thread_slot, slot)
   timer = @timer_in(slot)
@@ -103,6 +108,8 @@ pub fn Pool.push_timer(edit self, edit queue: Queue, timer: Timer, now: Ticks) {
   @link(edit queue, timer.slot, procedure, min(@schedules[timer.slot].next_tick else now, now))
 }
 
+// Takes the procedure out. That leaves even a one-shot timer idle, so the caller has to arm it
+// again, queue it or end it.
 fn Pool.disarm(edit self, timer: Timer) -> P {
   proved require @timer(timer)?.stage == :armed
 
