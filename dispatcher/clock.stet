@@ -65,6 +65,7 @@ pub fn Dispatcher.advance_to(edit self, time: Ticks) fails Refusal {
     }
   }
 
+  // No timer that's due is still armed, so each wait that one was to interrupt has been.
   prove every timer: Timer {
     if @pool.alarm(timer) is some(tick) { tick > time }
   }
