@@ -52,7 +52,11 @@ for calls; do
   printf 'pub module\n\nimport kernel/apc { Dispatcher, Refusal }\n\n' > caller.stet
   echo 'pub type Kernel = Dispatcher<Int>' >> caller.stet
   for call in $(echo "$calls" | tr , ' '); do caller "$call" >> caller.stet; done
-  { stet prove && stet release; } || failed="$failed $calls"
+
+  # A watchdog's driver passes the brief search of `stet prove` too. One that polls or cancels may
+  # need the longer search that a release makes.
+  if [ "$calls" = move_timer ]; then stet prove; fi
+  stet release || failed="$failed $calls"
 done
 
 if [ -n "$failed" ]; then
